@@ -1,0 +1,34 @@
+import ./samples { Sketch, draw, triangle }
+
+test "heights are carried along and against measurements" {
+  expect triangle().carried_heights() == [1000, 2000, 3700]
+}
+
+test "a marker that isn't tied to a benchmark is refused" {
+  var network = triangle()
+  network.markers.push(Marker { name: "island" })
+  expect network.carried_heights() fails Unanchored { name: "island" }
+}
+
+test "a misfit pulls its two ends in opposite directions" {
+  expect triangle().imbalances([1000, 2000, 3700]) == [0, -600, 600]
+  expect triangle().imbalances([1000, 1900, 3800]) == [0, 0, 0]
+}
+
+fn squared_misfits(network: Network, heights: [Picometers]) -> i128 {
+  var total: i128 = 0
+  for it in network.measurements { total += it.misfit(heights) * it.misfit(heights) * it.weight }
+  total
+}
+
+test "an imbalance is the slope of the sum of squared misfits" (sketch: Sketch) {
+  network = draw(sketch)
+  heights = network.carried_heights()
+  for at, imbalance in network.imbalances(heights) {
+    if not network.markers[at].is_free() { continue }
+    var lower = copy heights, higher = copy heights
+    lower[at] -= 1
+    higher[at] += 1
+    expect squared_misfits(network, lower) - squared_misfits(network, higher) == 4 * imbalance
+  }
+}
