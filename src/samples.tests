@@ -1,6 +1,7 @@
 // Networks for the other modules' tests.
 import ./network { Marker, Measurement, Network }
 
+pub type Threads = Int where 1 <= it <= 5
 type Place = Int where 0 <= it < 12
 type SmallWeight = Int where 1 <= it <= 9
 
