@@ -1,0 +1,63 @@
+import random
+import ./network { Network }
+import ./partition { Partition }
+import ./samples { Sketch, Threads, draw }
+
+// Gives turns and delivers mail in a random order, so that the token can overtake a letter. Some
+// seeds starve the workers, and others the mail. An idle worker only gets a turn after a delivery.
+fn run_in_any_order(edit workers: [Worker], seed: u64) {
+  var rng = random.new(seed), mail = List<Envelope>(), is_awake = List.filled(workers.size, true)
+  delivery_odds = 1 + rng.below(9)
+  while not workers.all(one => one.has_stopped) {
+    expect is_awake.has(true) or not mail.is_empty()  // Otherwise they'd wait forever.
+    if not mail.is_empty() and rng.below(10) < delivery_odds {
+      envelope = mail.swap_remove(rng.below(mail.size))
+      workers[envelope.to].receive(envelope.message)
+      is_awake[envelope.to] = not workers[envelope.to].has_stopped
+      continue
+    }
+
+    at = rng.below(workers.size)
+    if not is_awake[at] { continue }
+    sent = workers[at].take_turn(1 + rng.below(4))
+    is_awake[at] = not workers[at].is_idle()
+    mail.extend(sent)
+    if sent.any(envelope => envelope.message is :stop) {
+      expect workers.all(one => one.is_idle())
+      expect mail.all(envelope => envelope.message is :stop)
+    }
+  }
+}
+
+fn workers_for(network: Network, threads: Size, limit: Size) -> List<Worker> {
+  partition = Partition.new(network, threads)
+  for_regions(region.divide(network, partition, network.carried_heights(), 1), limit)
+}
+
+test "in any order, workers stop when all is quiet and not before" (
+  sketch: Sketch,
+  threads: Threads,
+  seed: u64,
+) {
+  var workers = workers_for(draw(sketch), threads, 1_000_000)
+  run_in_any_order(edit workers, seed)
+  expect workers.all(one => one.region.is_within_tolerance())
+}
+
+test "workers that reach their limit still drain their mail" (
+  sketch: Sketch,
+  threads: Threads,
+  seed: u64,
+  limit: u8,
+) {
+  network = draw(sketch)
+  var workers = workers_for(network, threads, limit)
+  run_in_any_order(edit workers, seed)
+  expect workers.all(one => one.tally.adjustments <= limit)
+
+  members = workers.flat_map(one => one.region.members)
+  var heights = network.carried_heights()
+  for member in members { heights[member.marker] = member.height }
+  imbalances = network.imbalances(heights)
+  expect members.all(member => member.imbalance == imbalances[member.marker])
+}
