@@ -1,0 +1,66 @@
+// Runs each worker on a thread of its own. The threads share nothing but their mailboxes.
+import cores
+import tasks
+import ./worker { Message, Worker }
+
+// This is the most that the runtime can start.
+pub type ThreadCount = Int where 1 <= it <= 256
+
+// A longer turn merges more corrections into each letter, and a shorter one keeps neighbors from
+// working on stale heights.
+const adjustments_per_turn = 256
+
+// Each operation's first argument picks a thread's mailbox, which has its own lock.
+port Mail {
+  post(thread: Int, take message: Message)
+  collect(thread: Int) -> List<Message>
+  has_mail(thread: Int) -> Bool
+  hand_in(thread: Int, take finished: Worker)
+  take_finished(thread: Int) -> Worker?
+}
+
+locked type Mailbox { bell: tasks.Notify, messages: List<Message> = [], finished: Worker? = none }
+
+Mailbox is Mail {
+  fn post(edit self, _thread: Int, take message: Message) {
+    @messages.push(message)
+    @bell.wake_all()
+  }
+
+  fn collect(edit self, _thread: Int) -> List<Message> { replace(edit @messages, []) }
+
+  fn has_mail(self, _thread: Int) -> Bool { not @messages.is_empty() }
+
+  fn hand_in(edit self, _thread: Int, take finished: Worker) { @finished = finished }
+
+  fn take_finished(edit self, _thread: Int) -> Worker? { @finished.take() }
+}
+
+fn work_until_stopped(edit own: Worker, thread: Int, bell: tasks.Notify) {
+  loop {
+    for message in Mail.collect(thread) { own.receive(message) }
+    if own.has_stopped { return }
+    for envelope in take own.take_turn(adjustments_per_turn) {
+      Mail.post(envelope.to, envelope.message)
+    }
+
+    if own.is_idle() and not bell.wait_until(() => Mail.has_mail(thread)) {
+      panic("nothing cancels a run")
+    }
+  }
+}
+
+// Returns the workers as they were when they stopped.
+pub fn run(workers: [Worker]) -> List<Worker> {
+  bells = List.filled_by(workers.size, _ => tasks.Notify.new())
+  var mailboxes = bells.map(bell => Mailbox { bell })
+  with Mail = edit mailboxes {
+    cores.each(workers.size, thread => {
+      var own = copy workers[thread]
+      work_until_stopped(edit own, thread, bells[thread])
+      Mail.hand_in(thread, own)
+    })
+
+    List.filled_by(workers.size, thread => Mail.take_finished(thread) else panic("it has ended"))
+  }
+}
