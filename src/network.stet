@@ -44,16 +44,61 @@ pub fn Measurement.misfit(self, heights: [Picometers]) -> Picometers {
   @rise - (heights[@to] - heights[@from])
 }
 
+// Defines a free marker's imbalance. Each of its measurements implies a height for it, and this is
+// the weighted sum of how far those are above the height that it has.
+pub spec fn imbalance_at(measurements: [Measurement], heights: [Picometers], marker: Int) -> Int {
+  measurements.sum(one => {
+    (from, to) = (heights.get(one.from) else 0, heights.get(one.to) else 0)
+    if marker == one.to {
+      (from + one.rise - to) * one.weight
+    } else if marker == one.from {
+      (to - one.rise - from) * one.weight
+    } else {
+      0
+    }
+  })
+}
+
+pub spec fn weight_at(measurements: [Measurement], marker: Int) -> Int {
+  measurements.sum(one => if marker == one.from or marker == one.to { one.weight } else { 0 })
+}
+
 // Computes each marker's imbalance from the measurements alone. A benchmark's is zero.
 pub fn Network.imbalances(self, heights: [Picometers]) -> List<Imbalance> {
+  claim result.size == @markers.size
+  claim every at, marker in @markers {
+    result[at] == if marker.is_free() { imbalance_at(@measurements, heights, at) } else { 0 }
+  }
+
   var imbalances = List<Imbalance>.filled(@markers.size, 0)
-  for measurement in @measurements {
+  for done, measurement in @measurements {
+    invariant every at, marker in @markers {
+      imbalances[at]
+        == if marker.is_free() { imbalance_at(@measurements[..done], heights, at) } else { 0 }
+    }
+
     pull = measurement.misfit(heights) * measurement.weight
     if @markers[measurement.to].is_free() { imbalances[measurement.to] += pull }
     if @markers[measurement.from].is_free() { imbalances[measurement.from] -= pull }
   }
 
   imbalances
+}
+
+// Returns the total weight of each marker's measurements.
+pub fn Network.weights(self) -> List<Int> {
+  claim result.size == @markers.size
+  claim every at, weight in result { weight == weight_at(@measurements, at) }
+
+  var weights = List.filled(@markers.size, 0)
+  for done, measurement in @measurements {
+    invariant every at, weight in weights { weight == weight_at(@measurements[..done], at) }
+
+    weights[measurement.from] += measurement.weight
+    weights[measurement.to] += measurement.weight
+  }
+
+  weights
 }
 
 // Returns the measurements that begin or end at each marker.
