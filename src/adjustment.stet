@@ -1,0 +1,49 @@
+// A whole run: divide the network, let the threads work, and judge where they stopped.
+import ./network { Imbalance, Network, Picometers, Tolerance }
+import ./partition { Partition }
+import ./region
+import ./threads { ThreadCount }
+import ./verdict { Books, Verdict, benchmarks_are_kept, is_balanced, judge }
+import ./worker { Tally, Worker }
+
+// `limit` is the most adjustments that one thread may make.
+pub data Settings { threads: ThreadCount, tolerance: Tolerance, limit: Size }
+
+// There's a height for each marker, and a tally for each thread.
+pub data Outcome { verdict: Verdict, heights: List<Picometers>, tallies: List<Tally> }
+
+fn gather_books(start: [Picometers], workers: [Worker]) -> Books {
+  var heights = copy start, imbalances = List<Imbalance>.filled(start.size, 0)
+  for one in workers {
+    for member in one.region.members {
+      heights[member.marker] = member.height
+      imbalances[member.marker] = member.imbalance
+    }
+  }
+
+  letters_in_transit = workers.sum(one => one.tally.letters_sent - one.tally.letters_received)
+  Books { heights, imbalances, letters_in_transit }
+}
+
+// Adjusts the network from the heights in `start`, which has each benchmark at its fixed height.
+pub fn run(network: Network, start: [Picometers], settings: Settings) -> Outcome {
+  claim benchmarks_are_kept(network, result.heights)
+  claim (result.verdict is :settled) == every at in 0..network.markers.size {
+    is_balanced(network, result.heights, settings.tolerance, at)
+  }
+
+  partition = Partition.new(network, settings.threads)
+  regions = region.divide(network, partition, start, settings.tolerance)
+  workers = threads.run(worker.for_regions(regions, settings.limit))
+
+  books = gather_books(start, workers)
+  verdict = judge(network, books, settings.tolerance) catch fault {
+    panic("the threads' books are wrong: {fault}")
+  }
+
+  if verdict is not :settled and not workers.any(one => one.is_at_limit()) {
+    panic("the threads stopped with work left to do")
+  }
+
+  Outcome { verdict, heights: books.heights, tallies: workers.map(one => one.tally) }
+}
