@@ -1,0 +1,78 @@
+// These tests run the real main on a simulated machine.
+import server/scenarios { CommandResult, run_command }
+
+const polder: Str = embed "../examples/polder.txt"
+
+const small_loop = "benchmark a 1\nlevel a b 1\nlevel b c 2\nlevel c a -2.994 4000\n"
+
+fn with_tool(scene: fn()) {
+  scenarios.run(main, autostart: false, files: [("polder.txt", polder)], scene)
+}
+
+fn refusal(message: Str) -> CommandResult {
+  CommandResult { exit_code: 2, stderr: "level: {message}\n" }
+}
+
+test "a loop's misclosure is shared out by length, on any number of threads" with scenarios {
+  stdout = """
+    Settled: every imbalance is within 10 pm, and no correction is in transit.
+
+    marker  height (m)
+    a          1.00000  fixed
+    b          1.99900
+    c          3.99800
+
+    Measurements that fit worst:
+    line  from  to  measured (m)  misfit (mm)  mm/sqrt(km)
+       4  c     a       -2.99400         4.00         2.00
+       2  a     b        1.00000         1.00         1.00
+
+    """
+  threads = each("", "--threads 2", "--threads 256")
+  with_tool(() => {
+    expect run_command("--worst 2 {threads}", input: small_loop) == CommandResult { stdout }
+  })
+}
+
+test "a run that reaches its limit says so" with scenarios {
+  stdout = """
+    NOT SETTLED: a thread reached the limit of 1 adjustment, with 1 marker out of tolerance.
+
+    marker  height (m)
+    a          1.00000  fixed
+    b          2.00000
+    c          3.99880
+
+    """
+  with_tool(() => {
+    expect run_command("--limit 1 --worst 0", input: small_loop)
+      == CommandResult { exit_code: 1, stdout }
+  })
+}
+
+test "the example's misread crossing fits worst" with scenarios {
+  with_tool(() => {
+    expect run_command("polder.txt --worst 1").stdout.contains("10  D2    D4")
+  })
+}
+
+test "a survey of benchmarks alone still shows its misfits" with scenarios {
+  with_tool(() => {
+    result = run_command("-", input: "benchmark a 0\nbenchmark b 1\nlevel a b 0.998")
+    expect result.exit_code == 0 and result.stdout.ends_with("0.99800        -2.00         2.00\n")
+  })
+}
+
+test "bad input is refused" with scenarios {
+  with_tool(() => {
+    expect run_command("x") == refusal("\"x\": no such file or folder")
+    expect run_command("", input: "# nothing\n") == refusal("the survey is empty")
+    expect run_command("", input: "\nlevel a a 1")
+      == refusal("line 2: a measurement needs two different markers")
+    expect run_command("", input: "benchmark a 0\nlevel b c 1")
+      == refusal("no measurements tie b to a benchmark")
+    for option in ["--threads 0", "--threads 257", "--tolerance 0", "--limit -1", "--worst -1"] {
+      expect run_command("polder.txt {option}").exit_code == 2
+    }
+  })
+}

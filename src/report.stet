@@ -1,0 +1,90 @@
+// Words the outcome of a run for a surveyor.
+import unicode
+import ./adjustment { Outcome, Settings }
+import ./network { Measurement, Network, Picometers, weight_of_one_kilometer }
+
+// Every length is printed to a hundredth of a millimeter.
+const picometers_per_tick = 10_000_000
+
+// `scaled` is the misfit in ticks, divided by the root of the measurement's length in kilometers.
+// Leveling errors grow with that root, so this compares long and short measurements fairly.
+type Fit { measurement: Measurement, misfit: Picometers, scaled: F64 }
+
+// Prints a length in the unit that has `places` decimals down to a tick.
+fn length_text(length: Picometers, places: Size) -> Text {
+  ticks = (length.abs() + picometers_per_tick / 2) / picometers_per_tick
+  digits = ticks.text().pad_start(places + 1, '0')
+  sign = if length < 0 and ticks > 0 { "-" } else { "" }
+  "{sign}{digits[..digits.size - places]}.{digits[digits.size - places..]}"
+}
+
+fn meters(length: Picometers) -> Text { length_text(length, 5) }
+
+fn millimeters(length: Picometers) -> Text { length_text(length, 2) }
+
+fn verdict_text(outcome: Outcome, settings: Settings) -> Text {
+  match outcome.verdict {
+    :settled => "Settled: every imbalance is within {settings.tolerance} pm, and no correction is in transit.\n"
+    :unsettled(count) => {
+      limit = settings.limit.with_noun("adjustment", "adjustments")
+      markers = count.with_noun("marker", "markers")
+      "NOT SETTLED: a thread reached the limit of {limit}, with {markers} out of tolerance.\n"
+    }
+  }
+}
+
+fn heights_table(network: Network, heights: [Picometers]) -> Text {
+  var rows: List<List<Text>> = [["marker", "height (m)"]]
+  for at, marker in network.markers {
+    var row: List<Text> = [marker.name, meters(heights[at])]
+    if not marker.is_free() { row.push("fixed") }
+    rows.push(row)
+  }
+
+  unicode.format_table(rows, [:left, :right])
+}
+
+// Fits that print the same stay in the order of the file, so that the picometers by which runs
+// differ don't shuffle them.
+fn worst_fits(network: Network, heights: [Picometers], count: Size) -> List<Fit> {
+  var fits = network.measurements.map(measurement => {
+    misfit = measurement.misfit(heights)
+    kilometers = F64(weight_of_one_kilometer) / F64(measurement.weight)
+    ticks = F64(misfit.abs()) / F64(picometers_per_tick)
+    Fit { measurement, misfit, scaled: (ticks / kilometers.sqrt()).round() }
+  })
+
+  fits.sort_by(fit => -fit.scaled)
+  fits.truncate(count)
+  fits
+}
+
+fn fits_table(network: Network, fits: [Fit]) -> Text {
+  var rows: List<List<Text>> = [
+    ["line", "from", "to", "measured (m)", "misfit (mm)", "mm/sqrt(km)"],
+  ]
+  for fit in fits {
+    measurement = fit.measurement
+    rows.push([
+      "{measurement.line}",
+      network.markers[measurement.from].name,
+      network.markers[measurement.to].name,
+      meters(measurement.rise),
+      millimeters(fit.misfit),
+      (fit.scaled / 100.0).to_fixed(2),
+    ])
+  }
+
+  unicode.format_table(rows, [:right, :left, :left, :right, :right, :right])
+}
+
+// Returns the verdict, the heights and the `worst_count` measurements that fit worst.
+pub fn results(network: Network, outcome: Outcome, settings: Settings, worst_count: Size) -> Text {
+  var text = "{verdict_text(outcome, settings)}\n{heights_table(network, outcome.heights)}"
+  fits = worst_fits(network, outcome.heights, worst_count)
+  if not fits.is_empty() {
+    text.add("\nMeasurements that fit worst:\n{fits_table(network, fits)}")
+  }
+
+  text
+}
