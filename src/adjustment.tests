@@ -15,6 +15,6 @@ test "a run that may do nothing keeps its heights, and isn't settled" {
 }
 
 test "a run that settles on its very last adjustment is settled" {
-  outcome = run(triangle(), [1000, 2000, 3800], Settings { threads: 1, tolerance: 1, limit: 1 })
-  expect outcome.verdict == :settled and outcome.heights == [1000, 1900, 3800]
+  outcome = run(triangle(), [1000, 2000, 3800], Settings { threads: 1, tolerance: 62, limit: 1 })
+  expect outcome.verdict == :settled and outcome.heights == [1000, 1838, 3800]
 }

@@ -36,12 +36,12 @@ test "a loop's misclosure is shared out by length, on any number of threads" wit
 
 test "a run that reaches its limit says so" with scenarios {
   stdout = """
-    NOT SETTLED: a thread reached the limit of 1 adjustment, with 1 marker out of tolerance.
+    NOT SETTLED: a thread reached the limit of 1 adjustment, with 2 markers out of tolerance.
 
     marker  height (m)
     a          1.00000  fixed
     b          2.00000
-    c          3.99880
+    c          4.00180
 
     """
   with_tool(() => {

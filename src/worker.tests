@@ -44,6 +44,17 @@ test "in any order, workers stop when all is quiet and not before" (
   expect workers.all(one => one.region.is_within_tolerance())
 }
 
+test "workers that always move at the same moment settle too" (sketch: Sketch, threads: Threads) {
+  var workers = workers_for(draw(sketch), threads, 1_000_000)
+  while not workers[0].has_stopped {
+    var mail = List<Envelope>()
+    for edit one in workers { mail.append(one.take_turn(2)) }
+    for envelope in mail { workers[envelope.to].receive(envelope.message) }
+  }
+
+  expect workers.all(one => one.region.is_within_tolerance())
+}
+
 test "workers that reach their limit still drain their mail" (
   sketch: Sketch,
   threads: Threads,
