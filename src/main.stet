@@ -20,6 +20,7 @@ data Options {
   tolerance: Tolerance = 10,  // the mean misfit that a settled marker may have, in picometers
   limit: Size = 500_000_000,  // the most adjustments that one thread may make
   worst: Size = 10,  // how many of the measurements that fit worst to list
+  stats: Bool,  // print what each thread did, on standard error
 }
 
 Options is cli.Cli { file as "FILE" }
@@ -51,6 +52,7 @@ fn adjust_and_print(options: Options) -> u8 {
   }
 
   outcome = adjustment.run(network, network.carried_heights(), settings)
+  if options.stats { io.print_error(report.traffic(outcome.tallies)) }
   io.write_stdout(report.results(network, outcome, settings, options.worst)) catch e {
     return stop(:output_lost, "the output is incomplete: {e}")
   }

@@ -76,3 +76,15 @@ test "bad input is refused" with scenarios {
     }
   })
 }
+
+test "--stats reports the threads' work on standard error" with scenarios {
+  expected = """
+    thread  adjustments  corrections sent  letters sent  letters received
+         1            3                 0             0                 0
+    The token made 1 lap.
+
+    """
+  with_tool(() => {
+    expect run_command("--stats --limit 3", input: small_loop).stderr == expected
+  })
+}

@@ -2,6 +2,7 @@
 import unicode
 import ./adjustment { Outcome, Settings }
 import ./network { Measurement, Network, Picometers, weight_of_one_kilometer }
+import ./worker { Tally }
 
 // Every length is printed to a hundredth of a millimeter.
 const picometers_per_tick = 10_000_000
@@ -87,4 +88,24 @@ pub fn results(network: Network, outcome: Outcome, settings: Settings, worst_cou
   }
 
   text
+}
+
+// Returns what each thread did. This differs from run to run.
+pub fn traffic(tallies: [Tally]) -> Text {
+  var rows: List<List<Text>> = [
+    ["thread", "adjustments", "corrections sent", "letters sent", "letters received"],
+  ]
+  for thread, tally in tallies {
+    counts = [
+      thread + 1,
+      tally.adjustments,
+      tally.corrections_sent,
+      tally.letters_sent,
+      tally.letters_received,
+    ]
+    rows.push(counts.map(count => count.with_commas()))
+  }
+
+  laps = tallies.sum(tally => tally.laps).with_noun("lap", "laps")
+  "{unicode.format_table(rows, [unicode.Align.right; 5])}The token made {laps}."
 }
