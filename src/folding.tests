@@ -1,0 +1,29 @@
+import ./least_squares { best_heights }
+import ./samples { Sketch, draw, triangle }
+import ./survey
+
+test "a single loop folds down to its benchmark" {
+  folded = fold(triangle())
+  expect folded.junctions.markers.size == 1
+  expect folded.unfold([1000]) == [1000, 1900, 3800]
+}
+
+test "spurs, lines and repeats are folded, and junctions are kept" {
+  pairs = ["a b", "a c", "a d", "b c", "b d", "c line", "line c", "line d", "line spur"]
+  network = survey.parse("benchmark a 0\n" + pairs.map(pair => "level {pair} 1").join("\n"))
+  junctions = fold(network).junctions
+  expect junctions.markers.map(marker => marker.name) == ["a", "b", "c", "d"]
+  expect junctions.measurements.size == 6
+}
+
+test "the junctions' best heights unfold to the whole network's" (sketch: Sketch) {
+  var network = draw(sketch)
+
+  // The junctions' weights are whole numbers, so give these the size that a survey's have.
+  for edit measurement in network.measurements { measurement.weight *= 10_000_000_000 }
+  folded = fold(network)
+  heights = folded.unfold(
+    best_heights(folded.junctions).map(best => i128(best.round().to_int() else panic("it's small")))
+  )
+  for at, best in best_heights(network) { expect (F64(heights[at]) - best).abs() <= 20.0 }
+}
