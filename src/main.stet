@@ -3,8 +3,9 @@ import cli
 import cores
 import io
 import system
-import ./adjustment { Settings }
-import ./network { Network, Tolerance, Unanchored }
+import ./adjustment { Outcome, Settings }
+import ./folding
+import ./network { Network, Picometers, Tolerance, Unanchored }
 import ./report
 import ./survey { InvalidLine }
 import ./threads { ThreadCount }
@@ -20,6 +21,7 @@ data Options {
   tolerance: Tolerance = 10,  // the mean misfit that a settled marker may have, in picometers
   limit: Size = 500_000_000,  // the most adjustments that one thread may make
   worst: Size = 10,  // how many of the measurements that fit worst to list
+  fold_lines: Bool,  // settle the junctions first, which is far quicker if lines are long
   stats: Bool,  // print what each thread did, on standard error
 }
 
@@ -34,8 +36,23 @@ table Exit    | code: u8 {
 
 type EmptySurvey {}
 
-fn default_threads(network: Network) -> ThreadCount {
-  (network.markers.size / fewest_markers_per_thread).clamp(1, cores.count())
+fn Options.settings_for(self, network: Network) -> Settings {
+  useful_threads = (network.markers.size / fewest_markers_per_thread).clamp(1, cores.count())
+  Settings { threads: @threads else useful_threads, tolerance: @tolerance, limit: @limit }
+}
+
+fn adjust(network: Network, start: [Picometers], options: Options) -> Outcome {
+  outcome = adjustment.run(network, start, options.settings_for(network))
+  if options.stats { io.print_error(report.traffic(outcome.tallies)) }
+  outcome
+}
+
+fn starting_heights(network: Network, options: Options) -> List<Picometers> {
+  if not options.fold_lines { return network.carried_heights() }
+
+  // The junctions needn't settle, since the verdict comes from the run on the whole network.
+  folded = folding.fold(network)
+  folded.unfold(adjust(folded.junctions, folded.junctions.carried_heights(), options).heights)
 }
 
 fn stop(exit: Exit, message: Str) -> u8 {
@@ -45,19 +62,15 @@ fn stop(exit: Exit, message: Str) -> u8 {
 fn adjust_and_print(options: Options) -> u8 {
   network = survey.parse(io.reader_or_stdin(options.file?.path()).read_all())
   if network.markers.is_empty() { fail EmptySurvey {} }
-  settings = Settings {
-    threads: options.threads else default_threads(network),
-    tolerance: options.tolerance,
-    limit: options.limit,
-  }
-
-  outcome = adjustment.run(network, network.carried_heights(), settings)
-  if options.stats { io.print_error(report.traffic(outcome.tallies)) }
-  io.write_stdout(report.results(network, outcome, settings, options.worst)) catch e {
+  outcome = adjust(network, starting_heights(network, options), options)
+  io.write_stdout(
+    report.results(network, outcome, options.settings_for(network), options.worst)
+  ) catch e {
     return stop(:output_lost, "the output is incomplete: {e}")
   }
 
-  if outcome.verdict is :settled { Exit.settled.code } else { Exit.at_limit.code }
+  if outcome.verdict is :settled { return Exit.settled.code }
+  stop(:at_limit, "these heights aren't final. See --limit and --fold-lines in --help")
 }
 
 fn main() -> u8 {

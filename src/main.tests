@@ -13,7 +13,7 @@ fn refusal(message: Str) -> CommandResult {
   CommandResult { exit_code: 2, stderr: "level: {message}\n" }
 }
 
-test "a loop's misclosure is shared out by length, on any number of threads" with scenarios {
+test "a loop's misclosure is shared out by length, however it's run" with scenarios {
   stdout = """
     Settled: every imbalance is within 10 pm, and no correction is in transit.
 
@@ -28,9 +28,9 @@ test "a loop's misclosure is shared out by length, on any number of threads" wit
        2  a     b        1.00000         1.00         1.00
 
     """
-  threads = each("", "--threads 2", "--threads 256")
+  options = each("", "--threads 2", "--threads 256", "--fold-lines")
   with_tool(() => {
-    expect run_command("--worst 2 {threads}", input: small_loop) == CommandResult { stdout }
+    expect run_command("--worst 2 {options}", input: small_loop) == CommandResult { stdout }
   })
 }
 
@@ -44,9 +44,10 @@ test "a run that reaches its limit says so" with scenarios {
     c          4.00180
 
     """
+  stderr = "level: these heights aren't final. See --limit and --fold-lines in --help\n"
   with_tool(() => {
     expect run_command("--limit 1 --worst 0", input: small_loop)
-      == CommandResult { exit_code: 1, stdout }
+      == CommandResult { exit_code: 1, stdout, stderr }
   })
 }
 
@@ -71,6 +72,8 @@ test "bad input is refused" with scenarios {
       == refusal("line 2: a measurement needs two different markers")
     expect run_command("", input: "benchmark a 0\nlevel b c 1")
       == refusal("no measurements tie b to a benchmark")
+    expect run_command("--fold-lines", input: "benchmark a 0\nlevel b c 1")
+      == refusal("no measurements tie b to a benchmark")
     for option in ["--threads 0", "--threads 257", "--tolerance 0", "--limit -1", "--worst -1"] {
       expect run_command("polder.txt {option}").exit_code == 2
     }
@@ -82,6 +85,7 @@ test "--stats reports the threads' work on standard error" with scenarios {
     thread  adjustments  corrections sent  letters sent  letters received
          1            3                 0             0                 0
     The token made 1 lap.
+    level: these heights aren't final. See --limit and --fold-lines in --help
 
     """
   with_tool(() => {

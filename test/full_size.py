@@ -1,0 +1,74 @@
+#!/usr/bin/env python3
+"""Runs the built program on real threads, on networks of thousands of markers.
+
+Each network's best heights are known. It starts out exact, and then each loop gets an error that's
+shared among its measurements by length, which is just what least squares takes out again.
+"""
+import os
+import random
+import subprocess
+
+random.seed(1)
+
+
+def polders(side, markers_per_line, benchmark_count):
+    """Returns the survey of a grid of dikes, its benchmarks, and its heights in units of 0.01 mm."""
+    heights, lines = {}, []
+    errors = {(x, y): random.randint(-9, 9) for x in range(side) for y in range(side)}
+
+    def add_dike(start, end, error):
+        names = [start] + [f"{start}-{end}.{n}" for n in range(markers_per_line)] + [end]
+        for name in names:
+            heights.setdefault(name, random.randint(-600_000, 900_000))
+        for a, b in zip(names, names[1:]):
+            hectometers = random.randint(1, 4)
+            rise = heights[b] - heights[a] + error * hectometers
+            lines.append(f"level {a} {b} {rise / 1e5:.5f} {hectometers * 100}")
+
+    for i in range(side):
+        for j in range(side + 1):
+            add_dike(f"{i},{j}", f"{i + 1},{j}", errors.get((i, j), 0) - errors.get((i, j - 1), 0))
+            add_dike(f"{j},{i}", f"{j},{i + 1}", errors.get((j - 1, i), 0) - errors.get((j, i), 0))
+
+    benchmarks = random.sample(list(heights), benchmark_count)
+    lines += [f"benchmark {name} {heights[name] / 1e5:.5f}" for name in benchmarks]
+    random.shuffle(lines)
+    return "\n".join(lines), benchmarks, heights
+
+
+def run(survey, options):
+    command = [os.environ["PROGRAM"], "--worst", "0", *options.split()]
+    done = subprocess.run(command, input=survey, capture_output=True, text=True, timeout=240)
+    assert done.stdout, (options, done.stderr)
+    verdict, _, _, *rows = done.stdout.splitlines()
+    heights = {row.split()[0]: round(float(row.split()[1]) * 1e5) for row in rows}
+    return done.returncode, verdict.split(":")[0], heights
+
+
+def expect_settled(network, options):
+    survey, _, best = network
+    code, verdict, heights = run(survey, options)
+    assert (code, verdict) == (0, "Settled"), (options, code, verdict)
+    assert heights == best, f"{options}: wrong heights"
+
+
+dikes = polders(side=15, markers_per_line=10, benchmark_count=60)  # 5,056 markers
+for threads in [1, 2, 4, 16]:
+    expect_settled(dikes, f"--threads {threads}")
+
+expect_settled(polders(side=99, markers_per_line=0, benchmark_count=100), "")  # 10,000 markers
+expect_settled(polders(side=5, markers_per_line=300, benchmark_count=1), "--fold-lines --threads 4")
+
+# Short runs spend most of their time ending, which is where threads are likeliest to race.
+for threads in [2, 3, 4, 8] * 25 + [256]:
+    expect_settled(polders(side=4, markers_per_line=8, benchmark_count=40), f"--threads {threads}")
+
+survey, benchmarks, best = dikes
+code, verdict, heights = run(survey, "--threads 4 --limit 5000")
+assert (code, verdict) == (1, "NOT SETTLED"), (code, verdict)
+assert all(heights[name] == best[name] for name in benchmarks)
+
+# The largest rises, with the largest and smallest weights, don't overflow.
+climb = "".join(f"level {n} {n + 1} 1000000 1\nlevel 0 {n + 1} -1000000 1000000\n" for n in range(30))
+steep = "benchmark 0 1000000\n" + climb
+assert run(steep, "--threads 3") == run(steep, "--fold-lines")
