@@ -1,7 +1,11 @@
 import random
 import ./network { Network }
 import ./partition { Partition }
-import ./samples { Sketch, Threads, draw }
+import ./samples { Leg, Sketch, Stop, Threads, draw }
+
+// A thread empties its mailbox before each turn. Here one letter may be delivered at a time and be
+// answered by several, so without a bound the mail would multiply for millions of turns.
+const largest_backlog = 100
 
 // Gives turns and delivers mail in a random order, so that the token can overtake a letter. Some
 // seeds starve the workers, and others the mail. An idle worker only gets a turn after a delivery.
@@ -10,7 +14,7 @@ fn run_in_any_order(edit workers: [Worker], seed: u64) {
   delivery_odds = 1 + rng.below(9)
   while not workers.all(one => one.has_stopped) {
     expect is_awake.has(true) or not mail.is_empty()  // Otherwise they'd wait forever.
-    if not mail.is_empty() and rng.below(10) < delivery_odds {
+    if not mail.is_empty() and (rng.below(10) < delivery_odds or mail.size > largest_backlog) {
       envelope = mail.swap_remove(rng.below(mail.size))
       workers[envelope.to].receive(envelope.message)
       is_awake[envelope.to] = not workers[envelope.to].has_stopped
@@ -41,6 +45,17 @@ test "in any order, workers stop when all is quiet and not before" (
 ) {
   var workers = workers_for(draw(sketch), threads, 1_000_000)
   run_in_any_order(edit workers, seed)
+  expect workers.all(one => one.region.is_within_tolerance())
+}
+
+test "workers settle when they write faster than their mail is delivered" {
+  stops = [(0, 1), (0, 1), (0, 1), (1, 3), (4, 1)].map(((to, weight)) => {
+    Stop { fixed_height: none, is_benchmark: false, leg: Leg { to, rise: 0, weight } }
+  })
+
+  network = draw(Sketch { stops, crossings: [(2, Leg { to: 1, rise: 218378070, weight: 1 })] })
+  var workers = workers_for(network, 3, 1_000_000)
+  run_in_any_order(edit workers, 224)
   expect workers.all(one => one.region.is_within_tolerance())
 }
 
