@@ -67,14 +67,19 @@ pub spec fn weight_at(measurements: [Measurement], marker: Int) -> Int {
 pub fn Network.imbalances(self, heights: [Picometers]) -> List<Imbalance> {
   claim result.size == @markers.size
   claim every at, marker in @markers {
-    result[at] == if marker.is_free() { imbalance_at(@measurements, heights, at) } else { 0 }
+    result[at]
+      == if marker.fixed_height is none { imbalance_at(@measurements, heights, at) } else { 0 }
   }
 
   var imbalances = List<Imbalance>.filled(@markers.size, 0)
   for done, measurement in @measurements {
     invariant every at, marker in @markers {
       imbalances[at]
-        == if marker.is_free() { imbalance_at(@measurements[..done], heights, at) } else { 0 }
+        == if marker.fixed_height is none {
+          imbalance_at(@measurements[..done], heights, at)
+        } else {
+          0
+        }
     }
 
     pull = measurement.misfit(heights) * measurement.weight

@@ -21,20 +21,23 @@ pub spec fn is_balanced(network: Network, heights: [Picometers], tolerance: Int,
     or -allowed <= imbalance_at(network.measurements, heights, at) <= allowed
 }
 
+pub spec fn are_right(network: Network, books: Books) -> Bool {
+  books.letters_in_transit == 0
+    and benchmarks_are_kept(network, books.heights)
+    and books.imbalances.size == network.markers.size
+    and every at, marker in network.markers {
+      books.imbalances[at]
+        == if marker.fixed_height is none {
+          imbalance_at(network.measurements, books.heights, at)
+        } else {
+          0
+        }
+    }
+}
+
 pub fn judge(network: Network, books: Books, tolerance: Tolerance) -> Verdict {
   require books.heights.size == network.markers.size
-  claim if succeeds {
-    books.letters_in_transit == 0 and benchmarks_are_kept(network, books.heights)
-  }
-
-  claim if succeeds {
-    every at, marker in network.markers {
-      if marker.fixed_height is none {
-        books.imbalances[at] == imbalance_at(network.measurements, books.heights, at)
-      }
-    }
-  }
-
+  claim succeeds == are_right(network, books)
   claim if succeeds {
     (result is :settled)
       == every at in 0..network.markers.size { is_balanced(network, books.heights, tolerance, at) }
