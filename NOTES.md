@@ -4,6 +4,9 @@
 - SPEC.md doesn't define an imbalance. Here it's the weighted sum of a marker's misfits, so that the
   heights are those of least squares when all imbalances are zero. A benchmark has none.
 - SPEC.md doesn't say what a run's "limit" is. Here it's the most adjustments that one thread may make.
+- Should `--fold-lines` be the default? The method in SPEC.md reaches the limit on a line of a few
+  thousand markers between benchmarks, and folding mends that. It's off because it leaves the threads
+  only the junctions to adjust, which isn't what SPEC.md describes.
 
 ## Rules that must always hold
 1. No correction is lost or counted twice: once the mail is drained, each marker's imbalance is exactly
@@ -13,3 +16,20 @@
 4. A run never ends while a thread is at work or a correction is in transit, and it does end once all
    are quiet.
 5. A thread adjusts its worst marker first, and one letter holds at most one correction for a marker.
+
+## Other rules
+- The worst marker has the largest imbalance for its total weight. Two that agree to six digits may tie.
+- A thread at its limit stops adjusting, and the others go on until they're quiet or at theirs. The
+  heights are still printed, below NOT SETTLED.
+- `--fold-lines` makes two runs. Each has the full limit and its own `--stats` table.
+- There are never more threads than free markers, and always at least one.
+- Lengths print to 0.01 mm, with halves rounded away from zero. Runs on several threads end at slightly
+  different heights, so a value that's near a half may print either way.
+- Markers are listed in the order that the file first names them. Measurements are ranked by misfit
+  over the root of their length, as printed, and then by line.
+- A name is one word of UTF-8, and case matters. A word that begins with `#` starts a comment.
+- A height or a rise is within 1,000,000 m of zero, and a length is from 1 to 1,000,000 m. Each has at
+  most 12 decimals. These keep the integers in range.
+- A pair of markers may be measured any number of times, in either direction.
+- These are refused: an empty survey, a benchmark that's given twice, a measurement from a marker to
+  itself, and a marker that no measurements tie to a benchmark.

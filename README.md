@@ -1,3 +1,80 @@
 # level
 
-Adjusts a leveling network on several threads, with no shared rounds. SPEC.md describes it.
+Spreads the errors of a leveling network over its markers, and prints the adjusted heights and the
+measurements that fit worst. The heights converge to those of weighted least squares.
+
+    stet build -o tmp/level
+    tmp/level examples/polder.txt --threads 2 --worst 3
+
+```
+Settled: every imbalance is within 10 pm, and no correction is in transit.
+
+marker  height (m)
+SLUICE     2.15000  fixed
+CHURCH    -0.42000  fixed
+D1         3.35428
+D2         3.50680
+D3         3.41801
+D4         3.27909
+
+Measurements that fit worst:
+line  from    to      measured (m)  misfit (mm)  mm/sqrt(km)
+  10  D2      D4          -0.23320        -5.49         5.01
+   8  CHURCH  D4           3.70120         2.11         2.52
+   7  D3      CHURCH      -3.83610         1.91         2.13
+```
+
+A misfit is the measured rise less the adjusted one. The exit code is 0 if the run settled, 1 if it
+reached its limit, 2 for bad input, and 3 if output was lost.
+
+## The survey
+It's read from a file or from standard input. Every number is in meters.
+
+    benchmark SLUICE 2.150        # a marker whose height is fixed
+    level SLUICE D1 1.2034 400    # D1 is 1.2034 m above SLUICE, leveled over 400 m
+
+A measurement's weight is the inverse of its length, which is 1000 m if it's left out.
+
+| Option | Default | |
+|-|-|-|
+| `--threads N` | one per 250 markers, up to one per core | From 1 to 256 |
+| `--tolerance N` | 10 | The weighted mean misfit that a settled marker may have, in picometers |
+| `--limit N` | 500000000 | The most adjustments that one thread may make, by default 30 to 50 s of work |
+| `--worst N` | 10 | How many measurements to list |
+| `--fold-lines` | | Settles the junctions alone first, and starts from their heights |
+| `--stats` | | Prints each thread's adjustments and mail on standard error |
+
+The tolerance is tiny because what's left at each marker adds up. On a line of 1,000 evenly spaced
+markers, 10 pm can leave the middle 0.001 mm off, and a micrometer could leave it 125 mm off.
+
+## How it works
+A marker's *imbalance* is the weighted sum of its measurements' misfits, kept as an exact integer.
+Each thread owns a region (src/partition.stet). It keeps moving its worst marker, which shifts that
+imbalance to the marker's neighbors (src/region.stet). What's owed to another thread's marker is added
+up in an outbox, and mailed after at most 256 adjustments. A thread waits for mail only when it has
+nothing left to do, and Safra's token finds out when that's true of all of them and no letter is in
+transit (src/worker.stet, src/safra.stet).
+
+The time depends most on how far apart the benchmarks are. On four cores:
+
+| Network | Markers | Benchmarks | Time |
+|-|-:|-:|-|
+| One dike | 5,000 | 50 | 0.2 s |
+| A grid | 10,000 | 20 | 0.9 s |
+| A grid | 2,500 | 2 | 1.2 s, or 3.7 s on one thread |
+| A grid | 1,000,000 | 50,000 | 9.5 s |
+| A ring dike | 3,000 | 1 | reaches the limit in 33 s, or settles in 5 ms with `--fold-lines` |
+
+## What's proved, checked and tested
+**Proved:** the token's rules never announce quiet while a thread is busy or a letter is in transit,
+for any number of threads and any order of events (src/safra_proof.stet). That the threads follow those
+rules is only tested.
+
+**Checked on every run,** before any height is printed: as many letters were received as sent, no
+benchmark has moved, and each imbalance equals the value recomputed from the measurements. If not, the
+program panics. The check itself is proved right, and so is the verdict: a run is called settled exactly
+when every recomputed imbalance is within tolerance (src/verdict.stet).
+
+**Only tested:** that runs end, pass that check and reach the least-squares heights, with mail delayed
+and reordered and on real threads; that the worst marker moves first and corrections are merged; folding
+lines; and reading the survey and printing the results.
