@@ -72,16 +72,7 @@ pub fn Network.imbalances(self, heights: [Picometers]) -> List<Imbalance> {
   }
 
   var imbalances = List<Imbalance>.filled(@markers.size, 0)
-  for done, measurement in @measurements {
-    invariant every at, marker in @markers {
-      imbalances[at]
-        == if marker.fixed_height is none {
-          imbalance_at(@measurements[..done], heights, at)
-        } else {
-          0
-        }
-    }
-
+  for measurement in @measurements {
     pull = measurement.misfit(heights) * measurement.weight
     if @markers[measurement.to].is_free() { imbalances[measurement.to] += pull }
     if @markers[measurement.from].is_free() { imbalances[measurement.from] -= pull }
@@ -96,9 +87,7 @@ pub fn Network.weights(self) -> List<Int> {
   claim every at, weight in result { weight == weight_at(@measurements, at) }
 
   var weights = List.filled(@markers.size, 0)
-  for done, measurement in @measurements {
-    invariant every at, weight in weights { weight == weight_at(@measurements[..done], at) }
-
+  for measurement in @measurements {
     weights[measurement.from] += measurement.weight
     weights[measurement.to] += measurement.weight
   }
