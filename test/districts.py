@@ -1,0 +1,53 @@
+"""Makes the three surveys of a whole district that the program is tuned on.
+
+`python3 test/districts.py FOLDER [SEED]` saves them, for timing.
+"""
+import math
+import random
+import sys
+
+
+def survey(rng, benchmarks, legs):
+    """Levels each (from, to, meters) to 0.01 mm, with an error of 1 mm per root kilometer."""
+    heights = {name: rng.uniform(-6, 9) for leg in legs for name in leg[:2]}
+    lines = [f"benchmark {name} {heights[name]:.5f}\n" for name in benchmarks]
+    for start, end, meters in legs:
+        rise = heights[end] - heights[start] + rng.gauss(0, 0.001 * math.sqrt(meters / 1000))
+        lines.append(f"level {start} {end} {rise:.5f} {meters}\n")
+    return "".join(lines)
+
+
+def ring(rng, markers=20_000):
+    legs = []
+    for at in range(markers):
+        start, end, meters = f"R{at}", f"R{(at + 1) % markers}", rng.randint(60, 140)
+        legs += [(start, end, meters), (end, start, meters)]
+    return survey(rng, [f"R{at}" for at in range(0, markers, 250)], legs)
+
+
+def sections(rng, count=10_000):
+    legs = []
+    for at in range(count):
+        legs += [(f"{toe}{at}", f"C{at}", rng.randint(10, 30)) for toe in "IO"]
+        if at + 1 < count:
+            meters = rng.randint(80, 120)
+            legs += [(f"{line}{at}", f"{line}{at + 1}", meters) for line in "ICO"]
+    return survey(rng, [f"C{at}" for at in [*range(0, count, 100), count - 1]], legs)
+
+
+def grid(rng, side=200, benchmark_count=40):
+    legs = []
+    for y in range(side):
+        for x in range(side):
+            for to_x, to_y in [(x + 1, y), (x, y + 1)]:
+                if to_x < side and to_y < side:
+                    legs.append((f"P{x}-{y}", f"P{to_x}-{to_y}", rng.randint(100, 600)))
+    places = rng.sample(range(side * side), benchmark_count)
+    return survey(rng, [f"P{at % side}-{at // side}" for at in places], legs)
+
+
+if __name__ == "__main__":
+    folder, seed = sys.argv[1], int(sys.argv[2]) if len(sys.argv) > 2 else 1
+    for make in [ring, sections, grid]:
+        with open(f"{folder}/{make.__name__}.txt", "w") as file:
+            file.write(make(random.Random(seed)))
