@@ -3,7 +3,7 @@
 // An error creeps along a line of n markers in about n^3 adjustments. Surveyors avoid that by
 // folding each line into one measurement, adjusting the junctions, and then sharing out each line's
 // misfit by length. A mistake here could only make a run slower, since it just picks the start.
-import ./network { Measurement, Network, Picometers }
+import ./network { Marker, Measurement, Network, Picometers }
 
 // A tie's weight is this much finer than a measurement's, so that rounding doesn't add up in a
 // line.
@@ -77,20 +77,20 @@ pub fn fold(network: Network) -> Folded {
 
   removed = remove_lines(network, edit ties)
   gone = Set.of(removed.map(((marker, _)) => marker))
-  var junctions = Network {}, numbers = Map<Size, Size>()
+  var junctions = List<Marker>(), measurements = List<Measurement>(), numbers = Map<Size, u32>()
   for at, marker in network.markers {
     if gone.has(at) { continue }
-    from = junctions.markers.size
+    from = u32(junctions.size)
     numbers[at] = from
-    junctions.markers.push(marker)
+    junctions.push(marker)
     for neighbor, tie in ties[at] {
       to = numbers.get(neighbor) else continue  // Each tie is added from its later end.
       weight = Int((tie.weight + weight_scale - 1) / weight_scale)
-      junctions.measurements.push(Measurement { from, to, rise: tie.rise, weight })
+      measurements.push(Measurement { from, to, rise: tie.rise, weight })
     }
   }
 
-  Folded { junctions, kept: numbers.keys(), removed }
+  Folded { junctions: Network.new(junctions, measurements), kept: numbers.keys(), removed }
 }
 
 // Returns a height for every marker of the whole network, given those of the junctions.

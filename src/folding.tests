@@ -17,10 +17,12 @@ test "spurs, lines and repeats are folded, and junctions are kept" {
 }
 
 test "the junctions' best heights unfold to the whole network's" (sketch: Sketch) {
-  var network = draw(sketch)
+  drawn = draw(sketch)
 
   // The junctions' weights are whole numbers, so give these the size that a survey's have.
-  for edit measurement in network.measurements { measurement.weight *= 10_000_000_000 }
+  heavier =
+    drawn.measurements.map(one => Measurement { ..one, weight: one.weight * 10_000_000_000 })
+  network = Network.new(drawn.markers, heavier)
   folded = fold(network)
   heights = folded.unfold(
     best_heights(folded.junctions).map(best => i128(best.round().to_int() else panic("it's small")))

@@ -20,17 +20,22 @@ pub const weight_of_one_kilometer = 100_000_000
 pub data Marker { name: Text, fixed_height: Picometers? = none }
 
 // Says that the marker `to` is `rise` above `from`. `line` is where the survey's file has it.
-pub data Measurement { from: Size, to: Size, rise: Picometers, weight: Weight, line: Size = 0 }
+pub data Measurement { from: u32, to: u32, rise: Picometers, weight: Weight, line: Size = 0 }
   where from != to
 
-pub data Network { markers: List<Marker> = [], measurements: List<Measurement> = [] }
+pub type Network {
+  pub readonly markers: List<Marker>,
+  pub readonly measurements: List<Measurement>,
+  by_marker: List<u32>,  // the indexes of the first marker's measurements, then the second's, ...
+  starts: List<u32>,     // where each marker's begin in that list, and where the last one's end
+}
 
 // No chain of measurements leads from this marker to a benchmark, so it has no height.
 pub data Unanchored { name: Text }
 
 pub fn Marker.is_free(self) -> Bool { @fixed_height is none }
 
-pub fn Measurement.other_end(self, marker: Size) -> Size {
+pub fn Measurement.other_end(self, marker: Size) -> u32 {
   if marker == @from { @to } else { @from }
 }
 
@@ -61,6 +66,31 @@ pub spec fn imbalance_at(measurements: [Measurement], heights: [Picometers], mar
 
 pub spec fn weight_at(measurements: [Measurement], marker: Int) -> Int {
   measurements.sum(one => if marker == one.from or marker == one.to { one.weight } else { 0 })
+}
+
+pub fn Network.new(take markers: List<Marker>, take measurements: List<Measurement>) -> Network {
+  var starts = List.filled(markers.size + 1, u32(0))
+  for one in measurements {
+    starts[one.from] += 1
+    starts[one.to] += 1
+  }
+
+  // Each marker's stretch is filled from its end, which leaves its cursor at its start.
+  for at in 1..starts.size { starts[at] += starts[at - 1] }
+  var by_marker = List.filled(2 * measurements.size, u32(0))
+  for index, one in reverse measurements {
+    for end in [one.from, one.to] {
+      starts[end] -= 1
+      by_marker[starts[end]] = u32(index)
+    }
+  }
+
+  Network { markers, measurements, by_marker, starts }
+}
+
+// Returns the indexes of the measurements that begin or end at a marker, in order.
+pub inline fn Network.measurements_at(self, marker: Size) -> [u32] {
+  @by_marker[@starts[marker]..@starts[marker + 1]]
 }
 
 // Computes each marker's imbalance from the measurements alone. A benchmark's is zero.
@@ -95,20 +125,8 @@ pub fn Network.weights(self) -> List<Int> {
   weights
 }
 
-// Returns the measurements that begin or end at each marker.
-pub fn Network.measurements_by_marker(self) -> List<List<Measurement>> {
-  var by_marker = List.filled(@markers.size, List<Measurement>())
-  for measurement in @measurements {
-    by_marker[measurement.from].push(measurement)
-    by_marker[measurement.to].push(measurement)
-  }
-
-  by_marker
-}
-
 // Gives each marker a first height, by adding up the rises from its nearest benchmark.
 pub fn Network.carried_heights(self) -> List<Picometers> {
-  by_marker = @measurements_by_marker()
   var heights = @markers.map(marker => marker.fixed_height)
   var waiting = Deque<(Size, Picometers)>()
   for marker, height in heights {
@@ -116,7 +134,8 @@ pub fn Network.carried_heights(self) -> List<Picometers> {
   }
 
   while waiting.pop_front() is some((marker, height)) {
-    for measurement in by_marker[marker] {
+    for index in @measurements_at(marker) {
+      measurement = @measurements[index]
       neighbor = measurement.other_end(marker)
       if heights[neighbor] is not none { continue }
       carried = height + measurement.rise_from(marker)

@@ -5,9 +5,16 @@ test "heights are carried along and against measurements" {
 }
 
 test "a marker that isn't tied to a benchmark is refused" {
-  var network = triangle()
-  network.markers.push(Marker { name: "island" })
+  network = Network.new(triangle().markers + [Marker { name: "island" }], triangle().measurements)
   expect network.carried_heights() fails Unanchored { name: "island" }
+}
+
+test "a marker's measurements are those that name it, in order" (sketch: Sketch) {
+  network = draw(sketch)
+  for marker in 0..network.markers.size {
+    expect network.measurements_at(marker).map(index => network.measurements[index])
+      == network.measurements.filter(one => one.from == marker or one.to == marker)
+  }
 }
 
 test "a misfit pulls its two ends in opposite directions" {

@@ -1,5 +1,5 @@
 // Divides a network's free markers into regions, one for each thread.
-import ./network { Measurement, Network }
+import ./network { Network }
 
 // Says that a marker is the one at `slot` among the members of `region`.
 pub data Address { region: Size, slot: u32 }
@@ -8,13 +8,13 @@ pub data Address { region: Size, slot: u32 }
 pub data Partition { members: List<List<Size>>, addresses: List<Address?> }
 
 // Lists the markers that can be reached from `start` by way of unvisited ones, nearest first.
-fn visit_from(start: Size, by_marker: [List<Measurement>], edit is_visited: [Bool]) -> List<Size> {
+fn visit_from(start: Size, network: Network, edit is_visited: [Bool]) -> List<Size> {
   var found: List<Size> = [start], next = 0
   is_visited[start] = true
   while found.get(next) is some(marker) {
     next += 1
-    for measurement in by_marker[marker] {
-      neighbor = measurement.other_end(marker)
+    for index in network.measurements_at(marker) {
+      neighbor = network.measurements[index].other_end(marker)
       if not replace(edit is_visited[neighbor], true) { found.push(neighbor) }
     }
   }
@@ -25,13 +25,12 @@ fn visit_from(start: Size, by_marker: [List<Measurement>], edit is_visited: [Boo
 // Lists the free markers from one end of the network to the other, so that few measurements cross
 // a cut in the list.
 fn end_to_end(network: Network) -> List<Size> {
-  by_marker = network.measurements_by_marker()
   var is_scouted = network.markers.map(marker => not marker.is_free())
   var is_listed = copy is_scouted, order = List<Size>()
   for marker in 0..network.markers.size {
     if is_scouted[marker] { continue }
-    piece = visit_from(marker, by_marker, edit is_scouted)
-    order.append(visit_from(piece[piece.size - 1], by_marker, edit is_listed))
+    piece = visit_from(marker, network, edit is_scouted)
+    order.append(visit_from(piece[piece.size - 1], network, edit is_listed))
   }
 
   order

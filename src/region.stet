@@ -57,13 +57,13 @@ pub fn divide(
   heights: [Picometers],
   tolerance: Tolerance,
 ) -> List<Region> {
-  by_marker = network.measurements_by_marker()
   imbalances = network.imbalances(heights)
   List.filled_by(partition.members.size, region => {
     var members = List<Member>(), outbox_indexes = Map<Address, u32>()
     for marker in partition.members[region] {
       var member = Member { marker, height: heights[marker], imbalance: imbalances[marker] }
-      for measurement in by_marker[marker] {
+      for leg in network.measurements_at(marker) {
+        measurement = network.measurements[leg]
         weight = measurement.weight
         member.weight += weight
         address = partition.addresses[measurement.other_end(marker)] else continue

@@ -14,34 +14,35 @@ pub data Sketch { stops: List<Stop>, crossings: List<(Place, Leg)> }
   where stops.size < 12, crossings.size <= 20
 
 pub fn draw(sketch: Sketch) -> Network {
-  var network = Network { markers: [Marker { name: "m0", fixed_height: 0 }] }
+  var markers: List<Marker> = [Marker { name: "m0", fixed_height: 0 }]
+  var measurements = List<Measurement>()
   for stop in sketch.stops {
-    at = network.markers.size
+    at = markers.size
     fixed_height = if stop.is_benchmark { stop.fixed_height.map(n => i128(n)) } else { none }
-    network.markers.push(Marker { name: "m{at}", fixed_height })
-    network.measurements.push(measure(at, stop.leg.to % at, stop.leg))
+    markers.push(Marker { name: "m{at}", fixed_height })
+    measurements.push(measure(at, stop.leg.to % at, stop.leg))
   }
 
   for (place, leg) in sketch.crossings {
-    (from, to) = (place % network.markers.size, leg.to % network.markers.size)
-    if from != to { network.measurements.push(measure(from, to, leg)) }
+    (from, to) = (place % markers.size, leg.to % markers.size)
+    if from != to { measurements.push(measure(from, to, leg)) }
   }
 
-  network
+  Network.new(markers, measurements)
 }
 
 fn measure(from: Size, to: Size, leg: Leg) -> Measurement {
-  Measurement { from, to, rise: leg.rise, weight: leg.weight }
+  Measurement { from: u32(from), to: u32(to), rise: leg.rise, weight: leg.weight }
 }
 
 // A loop that fails to close by 300. Its best heights are 1,000, 1,900 and 3,800.
 pub fn triangle() -> Network {
-  Network {
-    markers: [Marker { name: "a", fixed_height: 1000 }, Marker { name: "b" }, Marker { name: "c" }],
-    measurements: [
+  Network.new(
+    [Marker { name: "a", fixed_height: 1000 }, Marker { name: "b" }, Marker { name: "c" }],
+    [
       Measurement { from: 0, to: 1, rise: 1000, weight: 2 },
       Measurement { from: 1, to: 2, rise: 2000, weight: 2 },
       Measurement { from: 2, to: 0, rise: -2700, weight: 2 },
     ],
-  }
+  )
 }

@@ -16,7 +16,11 @@ pub table Problem    | message: Str {
 
 pub data InvalidLine { line: Size, problem: Problem }
 
-type Reader { network: Network = Network {}, numbers: Map<Text, Size> = Map() }
+type Reader {
+  markers: List<Marker> = [],
+  measurements: List<Measurement> = [],
+  numbers: Map<Text, u32> = Map(),
+}
 
 fn parse_height(word: Str) -> Picometers {
   meters = Meters.read(word) else fail Problem.bad_height
@@ -31,15 +35,15 @@ fn parse_length_as_weight(word: Str) -> Weight {
 }
 
 // Returns the number of the marker with this name, and adds the marker if it's new.
-fn Reader.marker(edit self, name: Str) -> Size {
-  number = @numbers.get_or_insert(name, @network.markers.size)
-  if number == @network.markers.size { @network.markers.push(Marker { name }) }
+fn Reader.marker(edit self, name: Str) -> u32 {
+  number = @numbers.get_or_insert(name, u32(@markers.size))
+  if number == @markers.size { @markers.push(Marker { name }) }
   number
 }
 
 fn Reader.add_benchmark(edit self, name: Str, height: Picometers) {
   number = @marker(name)
-  edit marker = @network.markers[number]
+  edit marker = @markers[number]
   if not marker.is_free() { fail Problem.repeated_benchmark }
   marker.fixed_height = height
 }
@@ -55,7 +59,7 @@ fn Reader.add_line(edit self, bytes: [u8], line: Size) {
       if start == end { fail Problem.same_marker }
       (from, to) = (@marker(start), @marker(end))
       weight = words.get(4).map(parse_length_as_weight) else weight_of_one_kilometer
-      @network.measurements.push(Measurement { from, to, rise: parse_height(rise), weight, line })
+      @measurements.push(Measurement { from, to, rise: parse_height(rise), weight, line })
     }
     else => fail Problem.unknown_record
   }
@@ -69,5 +73,5 @@ pub fn parse(file: [u8]) -> Network {
     reader.add_line(bytes, line) catch problem { fail InvalidLine { line, problem } }
   }
 
-  reader.network
+  Network.new(reader.markers, reader.measurements)
 }

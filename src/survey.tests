@@ -1,12 +1,12 @@
 test "a survey is read with its comments, blank lines and Windows line endings" {
   file = "\u{feff}# Dike 7\r\n\nlevel p#1 é -0.25 500 # windy\nbenchmark é 1.5\r\nlevel\té p#1 +2"
-  expect parse(file) == Network {
-    markers: [Marker { name: "p#1" }, Marker { name: "é", fixed_height: 1_500_000_000_000 }],
-    measurements: [
+  expect parse(file) == Network.new(
+    [Marker { name: "p#1" }, Marker { name: "é", fixed_height: 1_500_000_000_000 }],
+    [
       Measurement { from: 0, to: 1, rise: -250_000_000_000, weight: 200_000_000, line: 3 },
       Measurement { from: 1, to: 0, rise: 2_000_000_000_000, weight: 100_000_000, line: 5 },
     ],
-  }
+  )
 }
 
 fn problem_in(line: Str) -> Problem? {
