@@ -1,10 +1,11 @@
 // A whole run: divide the network, let the threads work, and judge where they stopped.
+import ./ledger { Ledger }
 import ./network { Imbalance, Network, Picometers, Tolerance }
 import ./partition { Partition }
-import ./region
+import ./region { Region }
 import ./threads { ThreadCount }
 import ./verdict { Books, Verdict, benchmarks_are_kept, is_balanced, judge }
-import ./worker { Tally, Worker }
+import ./worker { Finished, Tally, Worker }
 
 // `limit` is the most adjustments that one thread may make.
 pub data Settings { threads: ThreadCount, tolerance: Tolerance, limit: Size }
@@ -12,10 +13,10 @@ pub data Settings { threads: ThreadCount, tolerance: Tolerance, limit: Size }
 // There's a height for each marker, and a tally for each thread.
 pub data Outcome { verdict: Verdict, heights: List<Picometers>, tallies: List<Tally> }
 
-fn gather_books(start: [Picometers], workers: [Worker]) -> Books {
+fn gather_books(start: [Picometers], workers: [Finished]) -> Books {
   var heights = copy start, imbalances = List<Imbalance>.filled(start.size, 0)
   for one in workers {
-    for member in one.region.members {
+    for member in one.ledger.members {
       heights[member.marker] = member.height
       imbalances[member.marker] = member.imbalance
     }
@@ -33,15 +34,18 @@ pub fn run(network: Network, start: [Picometers], settings: Settings) -> Outcome
   }
 
   partition = Partition.new(network, settings.threads)
-  regions = region.divide(network, partition, start, settings.tolerance)
-  workers = threads.run(worker.for_regions(regions, settings.limit))
+  count = partition.members.size
+  workers = threads.run(count, thread => {
+    region = Region.new(Ledger.new(network, partition, thread, start), settings.tolerance)
+    Worker.new(region, thread, count, settings.limit)
+  })
 
   books = gather_books(start, workers)
   verdict = judge(network, books, settings.tolerance) catch fault {
     panic("the threads' books are wrong: {fault}")
   }
 
-  if verdict is not :settled and not workers.any(one => one.is_at_limit()) {
+  if verdict is not :settled and not workers.any(one => one.tally.adjustments >= settings.limit) {
     panic("the threads stopped with work left to do")
   }
 

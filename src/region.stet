@@ -1,129 +1,165 @@
-// One thread's share of the network, and the arithmetic that adjusts it.
+// One thread's share of the network, in which it keeps adjusting the worst marker.
 //
-// Raising a marker by a step takes step * weight from its imbalance for each of its measurements,
-// and gives just that to the marker at the other end. These are exact sums, so they can be merged
-// and delivered in any order.
-import ./network { Imbalance, Network, Picometers, Tolerance, Weight }
-import ./partition { Address, Partition }
+// The ledger's 128-bit sums are too slow to redo after every step. So the worst marker and its step
+// are chosen from floating-point estimates, and a marker's steps, which are whole picometers, are
+// added up and booked together. Only the ledger is ever mailed or reported.
+import ./ledger { Correction, Ledger, Letter }
+import ./network { Picometers, Tolerance }
 import ./ranking { Ranking }
 
-// An amount to add to the imbalance of the receiving region's marker at `slot`.
-pub data Correction { slot: u32, amount: Imbalance }
+// Up to here, an F64 adds whole numbers exactly.
+const exact_range = 1 << 52
 
-// Corrections for the region `to`.
-pub data Letter { to: Size, corrections: List<Correction> }
+// Rounding puts an estimate off by less than 2^-50 of the region's `travel`. So one that's above
+// this part of it is right to seven digits.
+const trusted_part_of_travel = 1.0 / F64(1 << 26)
 
-// A measurement that leads to the member, or the outbox's entry, at `index`.
-type Link { index: u32, weight: Weight }
+// The ledger decides for an estimate that's within this factor of the tolerance.
+const doubt = 1.001
 
-pub type Member {
-  pub readonly marker: Size,
-  pub readonly height: Picometers,
-  pub readonly imbalance: Imbalance,
-  weight: Int = 0,  // of all its measurements, including those to benchmarks
-  near: List<Link> = [],
-  far: List<Link> = [],
+type Estimate {
+  misfit: F64 = 0.0,  // the imbalance over the weight
+  inverse_weight: F64,
+  unbooked: F64 = 0.0,  // the sum of the steps that the ledger doesn't have yet
+  is_on_border: Bool,
 }
-
-// What's owed to a marker of another region.
-type Owed { address: Address, amount: Imbalance = 0 }
 
 pub type Region {
-  pub readonly members: List<Member>,
-  outbox: List<Owed>,
+  ledger: Ledger,
+  estimates: List<Estimate>,
   ranking: Ranking,
   tolerance: Tolerance,
+  travel: F64 = 0.0,   // the total size of the changes since the estimates were made afresh
+  worst: u32? = none,  // none if all are within tolerance
 }
 
-// Returns zero for a marker that's within tolerance, and otherwise a number that grows with its
-// mean misfit. The bits of positive floats are in the same order as their values.
-inline fn Member.score(self, tolerance: Tolerance) -> u32 {
-  size = @imbalance.abs()
-  if size <= i128(tolerance) * @weight { 0 } else { (F32(size) / F32(@weight)).bits() }
+pub fn Region.new(take ledger: Ledger, tolerance: Tolerance) -> Region {
+  count = ledger.members.size
+  estimates = List.filled_by(count, slot => Estimate {
+    inverse_weight: 1.0 / F64(ledger.members[slot].weight),
+    is_on_border: ledger.links_of(u32(slot)).any(link => link.slot >= count),
+  })
+
+  var region = Region { ledger, estimates, ranking: Ranking.new(u32(count)), tolerance }
+  region.refresh()
+  region.worst = region.find_worst()
+  region
 }
+
+// Converts a float that has no fraction.
+fn exactly(whole: F64) -> Picometers {
+  if whole.to_int() is some(small) { return small }
+  high = (whole / F64(exact_range)).trunc()
+  low = whole - high * F64(exact_range)
+  (some(upper), some(lower)) = (high.to_int(), low.to_int()) else panic("a step is under 2^115")
+  i128(upper) * exact_range + lower
+}
+
+fn Region.book_steps(edit self) {
+  for slot, edit estimate in @estimates {
+    if estimate.unbooked == 0.0 { continue }
+    @ledger.raise(u32(slot), exactly(replace(edit estimate.unbooked, 0.0)))
+  }
+}
+
+// Rids the estimates of their rounding errors.
+fn Region.refresh(edit self) {
+  @book_steps()
+  @travel = 0.0
+  for slot, edit estimate in @estimates {
+    estimate.misfit = F64(@ledger.members[slot].imbalance) * estimate.inverse_weight
+    @ranking.set(u32(slot), score(estimate.misfit))
+  }
+}
+
+// The bits of positive floats are in the same order as their values. This drops the sign.
+inline fn score(misfit: F64) -> u32 { u32.wrap(misfit.bits() >> 31) }
+
+fn Region.is_exactly_within_tolerance(self, slot: u32) -> Bool {
+  member = @ledger.members[slot]
+  var imbalance = member.imbalance - exactly(@estimates[slot].unbooked) * member.weight
+  for link in @ledger.links_of(slot) {
+    if @estimates.get(link.slot) is some(neighbor) {
+      imbalance += exactly(neighbor.unbooked) * link.weight
+    }
+  }
+
+  imbalance.abs() <= i128(@tolerance) * member.weight
+}
+
+fn Region.find_worst(edit self) -> u32? {
+  tolerance = F64(@tolerance)
+  loop {
+    highest = @ranking.highest()
+    size = highest.map(slot => @estimates[slot].misfit.abs()) else 0.0
+    if max(size, tolerance) < @travel * trusted_part_of_travel {
+      @refresh()
+      continue
+    }
+
+    slot = try highest
+    if size < tolerance / doubt { return none }
+    if size > tolerance * doubt or not @is_exactly_within_tolerance(slot) { return slot }
+    @ranking.set(slot, 0)
+  }
+}
+
+pub fn Region.is_within_tolerance(self) -> Bool { @worst is none }
 
 // A full step cancels the imbalance. Overshooting by five eighths (over-relaxation) settles lines
 // and meshes about three times as fast. A marker on a border doesn't overshoot, since its neighbor
 // may be moving to meet it, and the two would swing ever further apart.
-fn Member.step(self) -> Picometers {
-  full = @imbalance / @weight
-  if @far.is_empty() { full + full * 5 / 8 } else { full }
+inline fn Estimate.step(self) -> F64 {
+  size = @misfit.abs() * (if @is_on_border { 1.0 } else { 1.625 })
+  max(size.trunc(), 1.0).copysign(@misfit)
 }
 
-// Returns the partition's regions, with their markers at these heights.
-pub fn divide(
-  network: Network,
-  partition: Partition,
-  heights: [Picometers],
-  tolerance: Tolerance,
-) -> List<Region> {
-  imbalances = network.imbalances(heights)
-  List.filled_by(partition.members.size, region => {
-    var members = List<Member>(), outbox_indexes = Map<Address, u32>()
-    for marker in partition.members[region] {
-      var member = Member { marker, height: heights[marker], imbalance: imbalances[marker] }
-      for leg in network.measurements_at(marker) {
-        measurement = network.measurements[leg]
-        weight = measurement.weight
-        member.weight += weight
-        address = partition.addresses[measurement.other_end(marker)] else continue
-        if address.region == region {
-          member.near.push(Link { index: address.slot, weight })
-        } else {
-          index = outbox_indexes.get_or_insert(address, u32(outbox_indexes.size))
-          member.far.push(Link { index, weight })
-        }
-      }
-
-      members.push(member)
+// Adjusts the marker with the largest mean misfit, `most` times or until all are within tolerance.
+// Returns how many adjustments it made.
+pub simd fn Region.adjust(edit self, most: Size) -> Size {
+  for done in 0..most {
+    slot = @worst else return done
+    edit own = @estimates[slot]
+    step = own.step()
+    @travel += step.abs()
+    if own.is_on_border or @travel >= F64(exact_range) {
+      @ledger.raise(slot, exactly(step))
+    } else {
+      own.unbooked += step
     }
 
-    var ranking = Ranking.new(u32(members.size))
-    for slot, member in members { ranking.set(u32(slot), member.score(tolerance)) }
-    outbox = outbox_indexes.keys().map(address => Owed { address })
-    Region { members, outbox, ranking, tolerance }
-  })
-}
+    own.misfit -= step
+    @ranking.set(slot, score(own.misfit))
+    for link in @ledger.links_of(slot) {
+      edit neighbor = @estimates.get(link.slot) else continue
+      neighbor.misfit += step * (F64(link.weight) * neighbor.inverse_weight)
+      @ranking.set(link.slot, score(neighbor.misfit))
+    }
 
-pub fn Region.is_within_tolerance(self) -> Bool { @ranking.highest() is none }
-
-// Adjusts the marker with the largest mean misfit. Returns false if all are within tolerance.
-pub fn Region.adjust_worst(edit self) -> Bool {
-  slot = @ranking.highest() else return false
-  step = @members[slot].step()
-  @members[slot].height += step
-  @add(slot, -step * @members[slot].weight)
-  for link in @members[slot].far { @outbox[link.index].amount += step * link.weight }
-  for at in 0..@members[slot].near.size {
-    link = @members[slot].near[at]
-    @add(link.index, step * link.weight)
+    @worst = @find_worst()
   }
 
-  true
-}
-
-inline fn Region.add(edit self, slot: u32, amount: Imbalance) {
-  edit member = @members[slot]
-  member.imbalance += amount
-  @ranking.set(slot, member.score(@tolerance))
+  most
 }
 
 pub fn Region.receive(edit self, corrections: [Correction]) {
-  for correction in corrections { @add(correction.slot, correction.amount) }
-}
-
-// Empties the outbox into one letter for each region that's owed anything.
-pub fn Region.take_letters(edit self) -> List<Letter> {
-  var letters = List<Letter>()
-  for edit owed in @outbox {
-    if owed.amount == 0 { continue }
-    to = owed.address.region
-    correction = Correction { slot: owed.address.slot, amount: replace(edit owed.amount, 0) }
-    match letters.find_where(letter => letter.to == to) {
-      some(at) => letters[at].corrections.push(correction)
-      none => letters.push(Letter { to, corrections: [correction] })
-    }
+  for correction in corrections {
+    @ledger.receive(correction)
+    edit estimate = @estimates[correction.slot]
+    change = F64(correction.amount) * estimate.inverse_weight
+    @travel += change.abs() + estimate.misfit.abs()
+    estimate.misfit += change
+    @ranking.set(correction.slot, score(estimate.misfit))
   }
 
-  letters
+  @worst = @find_worst()
+}
+
+// These are complete, since a step on the border is booked at once.
+pub fn Region.take_letters(edit self) -> List<Letter> { @ledger.take_letters() }
+
+// Returns the ledger, with every step booked.
+pub fn Region.close(take self) -> Ledger {
+  @book_steps()
+  @ledger
 }

@@ -1,21 +1,41 @@
+import ./ledger { Member }
+import ./network { Measurement, Network }
+import ./partition { Partition }
 import ./samples { Sketch, Threads, draw, triangle }
 
 type Action = adjust(u8) | send(u8) | deliver(u8)
 
 fn regions_of(network: Network, count: Size) -> List<Region> {
-  divide(network, Partition.new(network, count), network.carried_heights(), 1)
+  (partition, start) = (Partition.new(network, count), network.carried_heights())
+  List.filled_by(
+    partition.members.size,
+    at => Region.new(Ledger.new(network, partition, at, start), 1),
+  )
+}
+
+// Closes a copy, so that looking doesn't book the region's own steps.
+fn Region.members(self) -> List<Member> { (copy self).close().members }
+
+// Multiplies the rises by up to 2^48, which makes steps that neither an Int nor an F64 can add up.
+fn steepened(network: Network, steepness: u8) -> Network {
+  factor = i128(3.pow(steepness % 31))
+  Network.new(network.markers, network.measurements.map(one => Measurement {
+    ..one,
+    rise: one.rise * factor,
+  }))
 }
 
 test "once mail is drained, each imbalance is what the measurements give" (
   sketch: Sketch,
   threads: Threads,
   actions: List<Action>,
+  steepness: u8,
 ) {
-  network = draw(sketch)
+  network = steepened(draw(sketch), each(0, steepness))
   var regions = regions_of(network, threads), mail = List<Letter>()
   for action in actions {
     match action {
-      :adjust(choice) => _ = regions[choice % regions.size].adjust_worst()
+      :adjust(choice) => _ = regions[choice % regions.size].adjust(1)
       :send(choice) => mail.append(regions[choice % regions.size].take_letters())
       :deliver(choice) => if not mail.is_empty() {
         letter = mail.remove(choice % mail.size)
@@ -27,7 +47,7 @@ test "once mail is drained, each imbalance is what the measurements give" (
   for edit region in regions { mail.append(region.take_letters()) }
   for letter in mail { regions[letter.to].receive(letter.corrections) }
 
-  members = regions.flat_map(region => region.members)
+  members = regions.flat_map(region => region.members())
   var heights = network.carried_heights()
   for member in members { heights[member.marker] = member.height }
   imbalances = network.imbalances(heights)
@@ -37,7 +57,7 @@ test "once mail is drained, each imbalance is what the measurements give" (
 test "corrections for the same marker are merged" (sketch: Sketch, threads: Threads) {
   var regions = regions_of(draw(sketch), threads)
   for edit region in regions {
-    for _ in 0..50 { _ = region.adjust_worst() }
+    _ = region.adjust(50)
     letters = region.take_letters()
     addresses = letters.flat_map(letter => letter.corrections.map(one => (letter.to, one.slot)))
     expect Set.of(addresses).size == addresses.size
@@ -48,16 +68,18 @@ test "corrections for the same marker are merged" (sketch: Sketch, threads: Thre
 
 fn Member.mean_misfit(self) -> F64 { F64(@imbalance.abs()) / F64(@weight) }
 
-test "only the worst marker moves" (sketch: Sketch) {
-  var region = copy regions_of(draw(sketch), 1)[0]
-  for _ in 0..20 {
-    before = copy region.members
-    has_moved = region.adjust_worst()
+test "only the worst marker moves" (sketch: Sketch, steepness: u8) {
+  var region = copy regions_of(steepened(draw(sketch), each(0, steepness)), 1)[0]
+  for _ in 0..400 {
+    before = region.members()
+    has_moved = region.adjust(1) == 1
+    after = region.members()
     expect has_moved == before.any(member => member.imbalance.abs() > member.weight)
+    if not has_moved { break }
     for slot, member in before {
-      if member.height == region.members[slot].height { continue }
+      if member.height == after[slot].height { continue }
 
-      // Scores are F32s, so markers that agree to six digits count as tied.
+      // Scores have 32 bits, so markers that agree to six digits count as tied.
       expect before.all(other => other.mean_misfit() <= member.mean_misfit() * 1.000001)
     }
   }
@@ -65,9 +87,29 @@ test "only the worst marker moves" (sketch: Sketch) {
 
 test "a loop's misclosure is spread evenly" {
   var region = copy regions_of(triangle(), 1)[0]
-  while region.adjust_worst() {}
+  expect region.adjust(1000) < 1000
   expect region.is_within_tolerance()
-  for member in region.members {
+  for member in region.members() {
     expect (member.height - [1000, 1900, 3800][member.marker]).abs() <= 2
   }
+}
+
+test "an imbalance that passes the tolerance by less than a float can tell is adjusted" {
+  (heavy, excess) = (1 << 60, each(0, 1))
+  network = Network.new(copy triangle().markers[..2], [
+    Measurement { from: 0, to: 1, rise: 1, weight: heavy },
+    Measurement { from: 0, to: 1, rise: 1 + excess, weight: 1 },
+  ])
+
+  region = Region.new(Ledger.new(network, Partition.new(network, 1), 0, [1000, 1000]), 1)
+  expect region.is_within_tolerance() == (excess == 0)
+}
+
+test "corrections that dwarf an imbalance and then cancel don't hide it" {
+  var region = copy regions_of(triangle(), 1)[0]
+  for amount in [i128(1) << 90, -(i128(1) << 90)] {
+    region.receive([Correction { slot: 0, amount }, Correction { slot: 1, amount }])
+  }
+
+  expect not region.is_within_tolerance()
 }

@@ -1,7 +1,7 @@
 // Runs each worker on a thread of its own. The threads share nothing but their mailboxes.
 import cores
 import tasks
-import ./worker { Message, Worker }
+import ./worker { Finished, Message, Worker }
 
 // This is the most that the runtime can start.
 pub type ThreadCount = Int where 1 <= it <= 256
@@ -15,11 +15,11 @@ port Mail {
   post(thread: Int, take message: Message)
   collect(thread: Int) -> List<Message>
   has_mail(thread: Int) -> Bool
-  hand_in(thread: Int, take finished: Worker)
-  take_finished(thread: Int) -> Worker?
+  hand_in(thread: Int, take finished: Finished)
+  take_finished(thread: Int) -> Finished?
 }
 
-locked type Mailbox { bell: tasks.Notify, messages: List<Message> = [], finished: Worker? = none }
+locked type Mailbox { bell: tasks.Notify, messages: List<Message> = [], finished: Finished? = none }
 
 Mailbox is Mail {
   fn post(edit self, _thread: Int, take message: Message) {
@@ -31,9 +31,9 @@ Mailbox is Mail {
 
   fn has_mail(self, _thread: Int) -> Bool { not @messages.is_empty() }
 
-  fn hand_in(edit self, _thread: Int, take finished: Worker) { @finished = finished }
+  fn hand_in(edit self, _thread: Int, take finished: Finished) { @finished = finished }
 
-  fn take_finished(edit self, _thread: Int) -> Worker? { @finished.take() }
+  fn take_finished(edit self, _thread: Int) -> Finished? { @finished.take() }
 }
 
 fn work_until_stopped(edit own: Worker, thread: Int, bell: tasks.Notify) {
@@ -50,17 +50,17 @@ fn work_until_stopped(edit own: Worker, thread: Int, bell: tasks.Notify) {
   }
 }
 
-// Returns the workers as they were when they stopped.
-pub fn run(workers: [Worker]) -> List<Worker> {
-  bells = List.filled_by(workers.size, _ => tasks.Notify.new())
+// Each thread makes its own worker, by calling `hire` with its number.
+pub fn run(count: ThreadCount, hire: concurrent fn(Size) -> Worker) -> List<Finished> {
+  bells = List.filled_by(count, _ => tasks.Notify.new())
   var mailboxes = bells.map(bell => Mailbox { bell })
   with Mail = edit mailboxes {
-    cores.each(workers.size, thread => {
-      var own = copy workers[thread]
+    cores.each(count, thread => {
+      var own = hire(thread)
       work_until_stopped(edit own, thread, bells[thread])
-      Mail.hand_in(thread, own)
+      Mail.hand_in(thread, own.finish())
     })
 
-    List.filled_by(workers.size, thread => Mail.take_finished(thread) else panic("it has ended"))
+    List.filled_by(count, thread => Mail.take_finished(thread) else panic("it has ended"))
   }
 }

@@ -1,5 +1,6 @@
+import ./ledger { Ledger }
 import ./partition { Partition }
-import ./region
+import ./region { Region }
 import ./survey
 
 const loops = """
@@ -13,9 +14,13 @@ const loops = """
 
 test "threads that run at once settle and leave no mail, however they're scheduled" {
   network = survey.parse(loops)
-  regions = region.divide(network, Partition.new(network, 3), network.carried_heights(), 1)
-  workers = simulate(only: [], () => run(worker.for_regions(regions, 1000)))
-  expect workers.all(one => one.region.is_within_tolerance())
+  (partition, start) = (Partition.new(network, 3), network.carried_heights())
+  workers = simulate(only: [], () => run(3, thread => {
+    Worker.new(Region.new(Ledger.new(network, partition, thread, start), 1), thread, 3, 1000)
+  }))
+
+  members = workers.flat_map(one => one.ledger.members)
+  expect members.all(member => member.imbalance.abs() <= member.weight)
   expect workers.all(one => one.tally.letters_received > 0)
   expect workers.sum(one => one.tally.letters_sent - one.tally.letters_received) == 0
 }

@@ -1,6 +1,7 @@
 // What one thread does with its mail and its turns. It uses no port, so a test can run workers in
 // any order and hold their mail back.
-import ./region { Correction, Region }
+import ./ledger { Correction, Ledger }
+import ./region { Region }
 import ./safra { Station, Token }
 
 pub type Message = corrections(List<Correction>) | token(Token) | stop
@@ -18,26 +19,27 @@ pub type Worker {
   number: Size,
   count: Size,
   limit: Size,
-  pub readonly region: Region,
+  region: Region,
   station: Station = Station.new(),
   token: Token?,
   pub readonly tally: Tally = Tally {},
   pub readonly has_stopped: Bool = false,
 }
 
-// Returns a worker for each region, which will make at most `limit` adjustments.
-pub fn for_regions(take regions: List<Region>, limit: Size) -> List<Worker> {
-  count = regions.size
-  var workers = List<Worker>()
-  for number, region in take regions {
-    token = if number == 0 { Token.new() } else { none }
-    workers.push(Worker { number, count, limit, region, token })
-  }
+// What a worker hands in when it has stopped.
+pub data Finished { ledger: Ledger, tally: Tally }
 
-  workers
+// Makes one of `count` workers, which will make at most `limit` adjustments.
+pub fn Worker.new(take region: Region, number: Size, count: Size, limit: Size) -> Worker {
+  Worker { number, count, limit, region, token: if number == 0 { Token.new() } else { none } }
 }
 
-pub fn Worker.is_at_limit(self) -> Bool { @tally.adjustments >= @limit }
+pub fn Worker.finish(take self) -> Finished {
+  Worker { region, tally, .. } = take self
+  Finished { ledger: region.close(), tally }
+}
+
+fn Worker.is_at_limit(self) -> Bool { @tally.adjustments >= @limit }
 
 // A worker at its limit stays idle. It still takes in mail and passes the token, so that run ends
 // just as a settled one does, with its mail drained.
@@ -58,10 +60,7 @@ pub fn Worker.receive(edit self, message: Message) {
 // Makes up to `most` adjustments, and returns the mail to send. If the worker is then idle, it has
 // nothing more to do until it receives something.
 pub fn Worker.take_turn(edit self, most: Size) -> List<Envelope> {
-  for _ in 0..most {
-    if @is_at_limit() or not @region.adjust_worst() { break }
-    @tally.adjustments += 1
-  }
+  @tally.adjustments += @region.adjust(min(most, @limit - @tally.adjustments))
 
   // The outbox is emptied before the token leaves, since the token can't see what's in it.
   var mail = List<Envelope>()

@@ -35,7 +35,11 @@ fn run_in_any_order(edit workers: [Worker], seed: u64) {
 
 fn workers_for(network: Network, threads: Size, limit: Size) -> List<Worker> {
   partition = Partition.new(network, threads)
-  for_regions(region.divide(network, partition, network.carried_heights(), 1), limit)
+  count = partition.members.size
+  List.filled_by(count, at => {
+    ledger = Ledger.new(network, partition, at, network.carried_heights())
+    Worker.new(Region.new(ledger, 1), at, count, limit)
+  })
 }
 
 test "in any order, workers stop when all is quiet and not before" (
@@ -81,7 +85,7 @@ test "workers that reach their limit still drain their mail" (
   run_in_any_order(edit workers, seed)
   expect workers.all(one => one.tally.adjustments <= limit)
 
-  members = workers.flat_map(one => one.region.members)
+  members = workers.flat_map(one => one.finish().ledger.members)
   var heights = network.carried_heights()
   for member in members { heights[member.marker] = member.height }
   imbalances = network.imbalances(heights)
