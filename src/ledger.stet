@@ -4,6 +4,7 @@
 // and gives just that to the marker at the other end. These are exact sums, so they can be merged
 // and delivered in any order.
 import ./network { Imbalance, Network, Picometers }
+import ./pace
 import ./partition { Address, Partition }
 
 // An amount to add to the imbalance of the receiving region's marker at `slot`.
@@ -13,8 +14,8 @@ pub data Correction { slot: u32, amount: Imbalance }
 pub data Letter { to: Size, corrections: List<Correction> }
 
 // Stands for all of a member's measurements to the marker at `slot`. The slots after the members'
-// are those of the outbox.
-pub data Link { slot: u32, weight: Int }
+// are those of the outbox. `reach` is for choosing steps, and fills what would be padding.
+pub data Link { slot: u32, reach: F32 = 0.0, weight: Int }
 
 pub data Member {
   height: Picometers,
@@ -66,6 +67,11 @@ pub fn Ledger.new(
   }
 
   ledger.outbox = foreign_slots.keys().map(address => Owed { address })
+  for edit link in ledger.links {
+    neighbor = ledger.members.get(link.slot) else continue
+    link.reach = pace.reach_for(F64(link.weight) / F64(neighbor.weight))
+  }
+
   ledger
 }
 

@@ -5,6 +5,7 @@
 // added up and booked together. Only the ledger is ever mailed or reported.
 import ./ledger { Correction, Ledger, Letter }
 import ./network { Picometers, Tolerance }
+import ./pace { Pace, Surroundings }
 import ./ranking { Ranking }
 
 // Up to here, an F64 adds whole numbers exactly.
@@ -21,6 +22,7 @@ type Estimate {
   misfit: F64 = 0.0,  // the imbalance over the weight
   inverse_weight: F64,
   unbooked: F64 = 0.0,  // the sum of the steps that the ledger doesn't have yet
+  drift: F32 = 0.0,
   is_on_border: Bool,
 }
 
@@ -28,6 +30,7 @@ pub type Region {
   ledger: Ledger,
   estimates: List<Estimate>,
   ranking: Ranking,
+  pace: Pace,
   tolerance: Tolerance,
   travel: F64 = 0.0,   // the total size of the changes since the estimates were made afresh
   worst: u32? = none,  // none if all are within tolerance
@@ -40,7 +43,14 @@ pub fn Region.new(take ledger: Ledger, tolerance: Tolerance) -> Region {
     is_on_border: ledger.links_of(u32(slot)).any(link => link.slot >= count),
   })
 
-  var region = Region { ledger, estimates, ranking: Ranking.new(u32(count)), tolerance }
+  var region = Region {
+    ledger,
+    estimates,
+    ranking: Ranking.new(u32(count)),
+    pace: Pace.new(count),
+    tolerance,
+  }
+
   region.refresh()
   region.worst = region.find_worst()
   region
@@ -106,12 +116,17 @@ fn Region.find_worst(edit self) -> u32? {
 
 pub fn Region.is_within_tolerance(self) -> Bool { @worst is none }
 
-// A full step cancels the imbalance. Overshooting by five eighths (over-relaxation) settles lines
-// and meshes about three times as fast. A marker on a border doesn't overshoot, since its neighbor
-// may be moving to meet it, and the two would swing ever further apart.
-inline fn Estimate.step(self) -> F64 {
-  size = @misfit.abs() * (if @is_on_border { 1.0 } else { 1.625 })
-  max(size.trunc(), 1.0).copysign(@misfit)
+inline fn Region.choose_step(edit self, slot: u32) -> F64 {
+  own = @estimates[slot]
+  (misfit, direction) = (own.misfit.abs(), F64(1.0).copysign(own.misfit))
+  if own.is_on_border { return direction * pace.border_step(misfit) }
+
+  var around = Surroundings.new()
+  for link in @ledger.links_of(slot) {
+    around.notice(misfit, direction * @estimates[link.slot].misfit, link.reach)
+  }
+
+  direction * @pace.step(misfit, direction * F64(own.drift), 1.0 / own.inverse_weight, around)
 }
 
 // Adjusts the marker with the largest mean misfit, `most` times or until all are within tolerance.
@@ -119,8 +134,9 @@ inline fn Estimate.step(self) -> F64 {
 pub simd fn Region.adjust(edit self, most: Size) -> Size {
   for done in 0..most {
     slot = @worst else return done
+    step = @choose_step(slot)
     edit own = @estimates[slot]
-    step = own.step()
+    own.drift = F32(pace.drift_after(F64(own.drift), step))
     @travel += step.abs()
     if own.is_on_border or @travel >= F64(exact_range) {
       @ledger.raise(slot, exactly(step))

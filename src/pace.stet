@@ -1,0 +1,84 @@
+// Decides how far to move the worst marker. It can make a run slow, but it can't make it wrong.
+//
+// A step that just cancels a marker's misfit lets errors only diffuse, in about n^2 adjustments for
+// each of n markers in a line. Here a marker that's pulled the way it has lately been going moves
+// as far as it can while leaving a neighbor worse off than itself. That neighbor is then adjusted
+// next, so the step travels on as a wave. A marker that's pulled back gives only a little.
+//
+// Such a step can raise the sum of squared misfits, which least squares has to lower. So it's paid
+// for from a credit that holds only part of what earlier steps gained, and the sum has to fall.
+//
+// The constants were searched for on lines, ladders and meshes. None is critical.
+
+const plain_overshoot = 1.625  // the best fixed factor, which is used when there's no credit
+const plain_sweeps = 4.0  // how many adjustments for each marker pass before any credit is earned
+const handover = 0.998  // a marker's misfit after its longest step, over its worst neighbor's
+const drift_rate = 0.28  // how much of a marker's drift its latest step makes up
+
+// What a step has to allow for, of the marker's neighbors. Every length in this module is measured
+// in the direction that the marker is pulled in, so its own misfit is positive.
+pub type Surroundings { longest_step: F64 = 0.0, most_opposed: F64 = 0.0 }
+
+pub type Pace {
+  level: F64 = F64.infinity(),  // about the least that the worst misfit has lately been
+  level_rise: F64,
+  credit: F64 = 0.0,
+  credit_kept: F64,
+  sweeps: F64 = 0.0,  // the adjustments so far, for each marker
+  sweeps_per_step: F64,
+}
+
+// Returns what `notice` needs to know of a neighbor whose misfit grows by `share` of each step.
+pub fn reach_for(share: F64) -> F32 { F32(1.0 / (1.0 - handover * share)) }
+
+pub fn Surroundings.new() -> Surroundings { Surroundings {} }
+
+pub inline fn Surroundings.notice(edit self, misfit: F64, neighbor_misfit: F64, reach: F32) {
+  @longest_step = max(@longest_step, (misfit + handover * neighbor_misfit) * F64(reach))
+  @most_opposed = min(@most_opposed, neighbor_misfit)
+}
+
+pub fn Pace.new(marker_count: Size) -> Pace {
+  sweeps_per_step = 1.0 / F64(max(marker_count, 1))
+  Pace {
+    level_rise: 1.0 + 0.27 * sweeps_per_step,
+    credit_kept: 1.0 - 0.22 * sweeps_per_step,
+    sweeps_per_step,
+  }
+}
+
+inline fn whole(step: F64) -> F64 { max(step.trunc(), 1.0) }
+
+// A marker on a border doesn't overshoot, since its neighbor may be moving to meet it, and the two
+// would swing ever further apart.
+pub inline fn border_step(misfit: F64) -> F64 { whole(misfit) }
+
+// Returns a marker's drift, which is the mean of its recent steps, after one more.
+pub inline fn drift_after(drift: F64, step: F64) -> F64 { drift + drift_rate * (step - drift) }
+
+// Returns how much a step lowers the weighted sum of squared misfits.
+inline fn gain(step: F64, misfit: F64, weight: F64) -> F64 { weight * step * (2.0 * misfit - step) }
+
+// Returns a whole number of picometers, for a marker whose misfit is more than one.
+pub inline fn Pace.step(
+  edit self,
+  misfit: F64,
+  drift: F64,
+  weight: F64,
+  around: Surroundings,
+) -> F64 {
+  @level = min(@level * @level_rise, misfit)
+  wanted = 0.4 * misfit + 2.6 * (drift + @level)
+  longest = max(around.longest_step, misfit + 0.92 * @level)
+  shortest = 0.72 * misfit + 0.46 * around.most_opposed
+  var step = whole(max(min(wanted, longest), shortest))
+  if @sweeps <= plain_sweeps or @credit + gain(step, misfit, weight) <= 0.0 {
+    step = whole(plain_overshoot * misfit)
+  }
+
+  // The longer a run takes, the less of each gain is written off.
+  @sweeps += @sweeps_per_step
+  gained = gain(step, misfit, weight)
+  @credit = @credit * @credit_kept + min(gained, gained * (@sweeps / (@sweeps + 3.0)))
+  step
+}
