@@ -17,6 +17,9 @@ pub data Letter { to: Size, corrections: List<Correction> }
 // are those of the outbox. `reach` is for choosing steps, and fills what would be padding.
 pub data Link { slot: u32, reach: F32 = 0.0, weight: Int }
 
+// Few markers have more neighbors than this.
+pub const row_size = 4
+
 pub data Member {
   height: Picometers,
   imbalance: Imbalance = 0,
@@ -29,8 +32,9 @@ type Owed { address: Address, amount: Imbalance = 0 }
 
 pub type Ledger {
   pub readonly members: List<Member> = [],
-  links: List<Link> = [],
-  link_starts: List<u32> = [0],  // where each member's links begin, and where the last one's end
+  // Each member's links, if they fit, filled up with weightless ones that lead to itself.
+  pub readonly rows: List<[Link; row_size]> = [],
+  long_rows: Map<u32, List<Link>> = Map(),  // the links of the other members, by slot
   outbox: List<Owed> = [],
 }
 
@@ -43,8 +47,10 @@ pub fn Ledger.new(
 ) -> Ledger {
   markers = partition.members[region]
   var ledger = Ledger {}, foreign_slots = Map<Address, u32>(), links = List<Link>()
+  ledger.members.reserve_exact(markers.size)
+  ledger.rows.reserve_exact(markers.size)
   for marker in markers {
-    var member = Member { marker: u32(marker), height: heights[marker] }
+    var member = Member { marker, height: heights[marker] }
     for index in network.measurements_at(marker) {
       measurement = network.measurements[index]
       (neighbor, weight) = (measurement.other_end(marker), measurement.weight)
@@ -62,39 +68,60 @@ pub fn Ledger.new(
       links.push(Link { slot, weight })
     }
 
-    ledger.add_member(member, edit links)
+    merge_repeats(edit links)
+    ledger.add_member(member, links)
     links.clear()
   }
 
   ledger.outbox = foreign_slots.keys().map(address => Owed { address })
-  for edit link in ledger.links {
-    neighbor = ledger.members.get(link.slot) else continue
-    link.reach = pace.reach_for(F64(link.weight) / F64(neighbor.weight))
-  }
+  for edit row in ledger.rows { find_reaches(edit row, ledger.members) }
+  for _, edit row in ledger.long_rows { find_reaches(edit row, ledger.members) }
 
   ledger
 }
 
-// Repeated measurements become one link.
-fn Ledger.add_member(edit self, member: Member, edit links: [Link]) {
+fn find_reaches(edit links: [Link], members: [Member]) {
+  for edit link in links {
+    if link.weight > 0 and members.get(link.slot) is some(neighbor) {
+      link.reach = pace.reach_for(F64(link.weight) / F64(neighbor.weight))
+    }
+  }
+}
+
+fn merge_repeats(edit links: List<Link>) {
   links.sort_with((a, b) => a.slot < b.slot)
-  for repeats in links.chunks_by(link => link.slot) {
-    @links.push(Link { slot: repeats[0].slot, weight: repeats.sum(link => link.weight) })
+  for at in reverse 1..links.size {
+    if links[at].slot == links[at - 1].slot { links[at - 1].weight += links[at].weight }
   }
 
-  @link_starts.push(u32(@links.size))
+  links.dedup_by(link => link.slot)
+}
+
+fn Ledger.add_member(edit self, member: Member, links: [Link]) {
+  slot = u32(@members.size)
+  var row = [Link { slot, weight: 0 }; row_size]
+  if links.size <= row_size {
+    for at, link in links { row[at] = link }
+  } else {
+    @long_rows[slot] = copy links
+  }
+
+  @rows.push(row)
   @members.push(member)
 }
 
-pub inline fn Ledger.links_of(self, slot: u32) -> [Link] {
-  @links[@link_starts[slot]..@link_starts[Int(slot) + 1]]
+pub inline fn Ledger.links_of(self, slot: u32) -> [Link] { links_in(@rows, @long_rows, slot) }
+
+inline fn links_in(rows: [[Link; row_size]], long_rows: Map<u32, List<Link>>, slot: u32) -> [Link] {
+  if rows[slot][0].weight == 0 and long_rows.get(slot) is some(links) { return links }
+  rows[slot]
 }
 
 pub fn Ledger.raise(edit self, slot: u32, step: Picometers) {
   edit member = @members[slot]
   member.height += step
   member.imbalance -= step * member.weight
-  for link in @links[@link_starts[slot]..@link_starts[Int(slot) + 1]] {
+  for link in links_in(@rows, @long_rows, slot) {
     if link.slot < @members.size {
       @members[link.slot].imbalance += step * link.weight
     } else {

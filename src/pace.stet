@@ -28,14 +28,24 @@ pub type Pace {
   sweeps_per_step: F64,
 }
 
+// These take one instruction, where `max` and `min` first test for a NaN.
+inline fn larger(a: F64, b: F64) -> F64 {
+  if a > b { a } else { b }
+}
+
+inline fn smaller(a: F64, b: F64) -> F64 {
+  if a < b { a } else { b }
+}
+
 // Returns what `notice` needs to know of a neighbor whose misfit grows by `share` of each step.
 pub fn reach_for(share: F64) -> F32 { F32(1.0 / (1.0 - handover * share)) }
 
 pub fn Surroundings.new() -> Surroundings { Surroundings {} }
 
 pub inline fn Surroundings.notice(edit self, misfit: F64, neighbor_misfit: F64, reach: F32) {
-  @longest_step = max(@longest_step, (misfit + handover * neighbor_misfit) * F64(reach))
-  @most_opposed = min(@most_opposed, neighbor_misfit)
+  @longest_step =
+    larger(@longest_step, neighbor_misfit.mul_add(handover * F64(reach), misfit * F64(reach)))
+  @most_opposed = smaller(@most_opposed, neighbor_misfit)
 }
 
 pub fn Pace.new(marker_count: Size) -> Pace {
@@ -47,7 +57,7 @@ pub fn Pace.new(marker_count: Size) -> Pace {
   }
 }
 
-inline fn whole(step: F64) -> F64 { max(step.trunc(), 1.0) }
+inline fn whole(step: F64) -> F64 { larger(step.trunc(), 1.0) }
 
 // A marker on a border doesn't overshoot, since its neighbor may be moving to meet it, and the two
 // would swing ever further apart.
@@ -67,11 +77,11 @@ pub inline fn Pace.step(
   weight: F64,
   around: Surroundings,
 ) -> F64 {
-  @level = min(@level * @level_rise, misfit)
+  @level = smaller(@level * @level_rise, misfit)
   wanted = 0.4 * misfit + 2.6 * (drift + @level)
-  longest = max(around.longest_step, misfit + 0.92 * @level)
-  shortest = 0.72 * misfit + 0.46 * around.most_opposed
-  var step = whole(max(min(wanted, longest), shortest))
+  longest = larger(around.longest_step, misfit + 0.92 * @level)
+  shortest = larger(around.most_opposed.mul_add(0.46, 0.72 * misfit), 1.0)
+  var step = larger(smaller(wanted, longest), shortest).trunc()
   if @sweeps <= plain_sweeps or @credit + gain(step, misfit, weight) <= 0.0 {
     step = whole(plain_overshoot * misfit)
   }
@@ -79,6 +89,6 @@ pub inline fn Pace.step(
   // The longer a run takes, the less of each gain is written off.
   @sweeps += @sweeps_per_step
   gained = gain(step, misfit, weight)
-  @credit = @credit * @credit_kept + min(gained, gained * (@sweeps / (@sweeps + 3.0)))
+  @credit = @credit * @credit_kept + smaller(gained, gained * (@sweeps / (@sweeps + 3.0)))
   step
 }

@@ -1,30 +1,83 @@
-// Keeps track of which of a fixed set of items has the highest score.
+// Keeps track of which of a fixed set of items has the score that's furthest from zero.
+//
+// Each block of items has a bound that none of their entries exceeds, and so has each group of
+// blocks. Setting a score only ever raises bounds, which is cheap. A search tightens the bounds
+// above one item, with vector instructions, so it's quickest if changes stay within a block.
 
-// A tournament tree. Node i holds the larger of nodes 2i and 2i + 1, and the second half holds the
-// items. A node has a score in its high bits and an item in its low ones, so a match is one `max`.
-// Unlike a heap, it has no branch that depends on the scores.
-pub type Ranking { nodes: List<u64> }
+pub const block_size = 64
+const group_size = 256
+const lanes = 32
 
-// Every item starts with a score of zero.
-pub fn Ranking.new(count: u32) -> Ranking {
-  var leaves: Size = 1
-  while leaves < count { leaves *= 2 }
-  Ranking { nodes: List.filled(2 * leaves, u64(0)) }
+// An entry has a score in its high bits and an item in its low ones, so a match is one `max`.
+pub type Entry = Int
+
+pub type Ranking { items: List<Entry>, blocks: List<Entry>, groups: List<Entry> }
+
+pub inline fn item_of(entry: Entry) -> u32 { u32.wrap(entry) }
+
+// The bits of positive floats are in the same order as their values. This keeps six digits.
+inline fn entry_for(item: u32, score: F64) -> Entry {
+  Int(score.bits() & 0x7fff_ffff_0000_0000) | Int(item)
 }
 
-pub inline fn Ranking.set(edit self, item: u32, score: u32) {
-  edit nodes = @nodes[..]
-  var at = nodes.size / 2 + item, winner = (u64(score) << 32) | u64(item)
-  while at > 1 {
-    nodes[at] = winner
-    winner = max(winner, nodes[at ^ 1])
-    at >>= 1
+// No item has an entry yet.
+pub fn Ranking.new(count: u32) -> Ranking {
+  blocks = max(1, Int(count).ceil_div(block_size))
+  groups = if blocks > group_size { blocks.ceil_div(group_size) } else { 0 }
+  Ranking {
+    items: List.filled(blocks * block_size, 0),
+    blocks: List.filled(blocks.round_up(lanes), 0),
+    groups: List.filled(groups.round_up(lanes), 0),
+  }
+}
+
+pub inline fn Ranking.set(edit self, item: u32, score: F64) -> ignorable Entry {
+  entry = entry_for(item, score)
+  block = item / block_size
+  @items[item] = entry
+  @blocks[block] = max(@blocks[block], entry)
+  if not @groups.is_empty() {
+    @groups[block / group_size] = max(@groups[block / group_size], entry)
   }
 
-  nodes[1] = winner
+  entry
 }
 
-// Returns none if every score is zero.
-pub fn Ranking.highest(self) -> u32? {
-  if @nodes[1] >> 32 == 0 { none } else { u32.wrap(@nodes[1]) }
+pub inline fn Ranking.withdraw(edit self, item: u32) { @items[item] = 0 }
+
+pub inline fn Ranking.holds(self, entry: Entry) -> Bool { @items[item_of(entry)] == entry }
+
+inline fn highest_of(entries: [Entry]) -> Entry {
+  var row = [0; lanes]
+  for at in 0..entries.size / lanes {
+    chunk = entries.chunk(at, lanes)
+    for k in 0..lanes { row[k] = max(row[k], chunk[k]) }
+  }
+
+  var highest = Int.min_value()
+  for k in 0..lanes { highest = max(highest, row[k]) }
+  highest
+}
+
+// Tightens the bounds above an item, and returns a bound on every entry. That's the highest entry
+// if the ranking `holds` it, and zero if there are none. Otherwise search again, from its item.
+pub inline fn Ranking.search_from(edit self, item: u32) -> Entry {
+  block = Int(item / block_size)
+  group = block / group_size
+
+  // A bound is left out of the scan of its own level, so that no scan waits for another.
+  @blocks[block] = 0
+  in_block = highest_of(@items.chunk(block, block_size))
+  in_group = max(in_block, highest_of(@blocks.chunk_up_to(group, group_size)))
+  @blocks[block] = in_block
+  if @groups.is_empty() { return in_group }
+  @groups[group] = in_group
+  highest_of(@groups)
+}
+
+// Returns the highest entry, or zero if there are none, given any bound on them.
+pub simd fn Ranking.highest(edit self, bound: Entry) -> Entry {
+  var entry = bound
+  while entry != 0 and not @holds(entry) { entry = @search_from(item_of(entry)) }
+  entry
 }
