@@ -36,6 +36,7 @@ pub type Ledger {
   pub readonly rows: List<[Link; row_size]> = [],
   long_rows: Map<u32, List<Link>> = Map(),  // the links of the other members, by slot
   outbox: List<Owed> = [],
+  unsent: List<u32> = [],  // has the index of each entry of the outbox that isn't zero
 }
 
 // Opens the ledger of one region, with its markers at these heights.
@@ -125,7 +126,9 @@ pub fn Ledger.raise(edit self, slot: u32, step: Picometers) {
     if link.slot < @members.size {
       @members[link.slot].imbalance += step * link.weight
     } else {
-      @outbox[link.slot - @members.size].amount += step * link.weight
+      at = link.slot - @members.size
+      if @outbox[at].amount == 0 { @unsent.push(u32(at)) }
+      @outbox[at].amount += step * link.weight
     }
   }
 }
@@ -137,7 +140,8 @@ pub fn Ledger.receive(edit self, correction: Correction) {
 // Empties the outbox into one letter for each region that's owed anything.
 pub fn Ledger.take_letters(edit self) -> List<Letter> {
   var letters = List<Letter>()
-  for edit owed in @outbox {
+  for index in @unsent {
+    edit owed = @outbox[index]
     if owed.amount == 0 { continue }
     to = owed.address.region
     correction = Correction { slot: owed.address.slot, amount: replace(edit owed.amount, 0) }
@@ -147,5 +151,6 @@ pub fn Ledger.take_letters(edit self) -> List<Letter> {
     }
   }
 
+  @unsent.clear()
   letters
 }

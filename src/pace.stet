@@ -11,13 +11,16 @@
 // The constants were searched for on lines, ladders and meshes. None is critical.
 
 const plain_overshoot = 1.625  // the best fixed factor, which is used when there's no credit
-const plain_sweeps = 4.0  // how many adjustments for each marker pass before any credit is earned
 const handover = 0.998  // a marker's misfit after its longest step, over its worst neighbor's
 const drift_rate = 0.28  // how much of a marker's drift its latest step makes up
 
 // What a step has to allow for, of the marker's neighbors. Every length in this module is measured
 // in the direction that the marker is pulled in, so its own misfit is positive.
-pub type Surroundings { longest_step: F64 = 0.0, most_opposed: F64 = 0.0 }
+pub type Surroundings {
+  longest_step: F64 = 0.0,
+  most_opposed: F64 = 0.0,
+  foreign_part: F64 = 0.0,  // how much of the marker's weight ties it to other threads' markers
+}
 
 pub type Pace {
   level: F64 = F64.infinity(),  // about the least that the worst misfit has lately been
@@ -26,6 +29,8 @@ pub type Pace {
   credit_kept: F64,
   sweeps: F64 = 0.0,  // the adjustments so far, for each marker
   sweeps_per_step: F64,
+  plain_until: F64 = 4.0,  // in sweeps
+  alarming_misfit: F64 = 0.0,
 }
 
 // These take one instruction, where `max` and `min` first test for a NaN.
@@ -48,6 +53,8 @@ pub inline fn Surroundings.notice(edit self, misfit: F64, neighbor_misfit: F64, 
   @most_opposed = smaller(@most_opposed, neighbor_misfit)
 }
 
+pub inline fn Surroundings.notice_foreign(edit self, part: F64) { @foreign_part += part }
+
 pub fn Pace.new(marker_count: Size) -> Pace {
   sweeps_per_step = 1.0 / F64(max(marker_count, 1))
   Pace {
@@ -57,17 +64,29 @@ pub fn Pace.new(marker_count: Size) -> Pace {
   }
 }
 
-inline fn whole(step: F64) -> F64 { larger(step.trunc(), 1.0) }
+// The credit can't see all that late mail does, and waves could build up between two threads. So if
+// a misfit is far beyond any that the region has had, steps are plain for a spell, which is longer
+// each time.
+pub fn Pace.watch(edit self, misfit: F64) {
+  if misfit <= @alarming_misfit { return }
+  @alarming_misfit = 8.0 * misfit
+  @plain_until = max(@plain_until, 4.0 * @sweeps)
+}
 
-// A marker on a border doesn't overshoot, since its neighbor may be moving to meet it, and the two
-// would swing ever further apart.
-pub inline fn border_step(misfit: F64) -> F64 { whole(misfit) }
+// A marker on a border doesn't overshoot unless it can pay, since its neighbor may be moving to
+// meet it, and the two would swing ever further apart.
+inline fn Surroundings.plain_step(self, misfit: F64) -> F64 {
+  larger(if @foreign_part > 0.0 { misfit } else { plain_overshoot * misfit }, 1.0).trunc()
+}
 
 // Returns a marker's drift, which is the mean of its recent steps, after one more.
 pub inline fn drift_after(drift: F64, step: F64) -> F64 { drift + drift_rate * (step - drift) }
 
-// Returns how much a step lowers the weighted sum of squared misfits.
-inline fn gain(step: F64, misfit: F64, weight: F64) -> F64 { weight * step * (2.0 * misfit - step) }
+// Returns how much a step lowers the weighted sum of squared misfits, even if each foreign neighbor
+// takes the opposite step at the same moment.
+inline fn Surroundings.gain(self, step: F64, misfit: F64, weight: F64) -> F64 {
+  weight * step * (2.0 * misfit - step * (1.0 + @foreign_part))
+}
 
 // Returns a whole number of picometers, for a marker whose misfit is more than one.
 pub inline fn Pace.step(
@@ -82,13 +101,13 @@ pub inline fn Pace.step(
   longest = larger(around.longest_step, misfit + 0.92 * @level)
   shortest = larger(around.most_opposed.mul_add(0.46, 0.72 * misfit), 1.0)
   var step = larger(smaller(wanted, longest), shortest).trunc()
-  if @sweeps <= plain_sweeps or @credit + gain(step, misfit, weight) <= 0.0 {
-    step = whole(plain_overshoot * misfit)
+  if @sweeps <= @plain_until or @credit + around.gain(step, misfit, weight) <= 0.0 {
+    step = around.plain_step(misfit)
   }
 
   // The longer a run takes, the less of each gain is written off.
   @sweeps += @sweeps_per_step
-  gained = gain(step, misfit, weight)
+  gained = around.gain(step, misfit, weight)
   @credit = @credit * @credit_kept + smaller(gained, gained * (@sweeps / (@sweeps + 3.0)))
   step
 }

@@ -18,3 +18,28 @@ test "steps are whole, and the sum of squares stays below its start" (situations
     }
   }
 }
+
+// Returns the step for a marker of a line that's pulled the way it's going, with credit to spare.
+fn Pace.eager_step(edit self, foreign_part: F64) -> F64 {
+  var around = Surroundings.new()
+  around.notice(1000.0, 500.0, reach_for(0.5))
+  around.notice_foreign(foreign_part)
+  @credit = 1e12
+  @step(1000.0, 1000.0, 1.0, around)
+}
+
+test "an alarming misfit makes steps plain until the run is four times as old" {
+  (foreign_part, plain) = each((0.0, 1625.0), (0.5, 1000.0))
+  var pace = Pace.new(1)
+  pace.watch(1000.0)
+  for sweep in 0..10 {
+    expect (pace.eager_step(foreign_part) == plain) == (sweep <= 4)
+  }
+
+  pace.watch(8000.0)
+  expect pace.eager_step(foreign_part) > 2000.0
+  pace.watch(8001.0)
+  for sweep in 11..50 {
+    expect (pace.eager_step(foreign_part) == plain) == (sweep <= 44)
+  }
+}

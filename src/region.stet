@@ -10,6 +10,8 @@ pub fn Region.new(take ledger: Ledger, tolerance: Tolerance) -> Region {
   Region { ledger, steering }
 }
 
+pub fn Region.size(self) -> Size { @ledger.members.size }
+
 pub fn Region.is_within_tolerance(self) -> Bool { @steering.is_within_tolerance }
 
 // Adjusts the worst marker up to `most` times, and returns how many times it did.

@@ -6,7 +6,7 @@
 import hint
 import ./ledger { Correction, Ledger, Link, row_size }
 import ./network { Picometers, Tolerance }
-import ./pace { Pace, Surroundings, border_step, drift_after }
+import ./pace { Pace, Surroundings, drift_after }
 import ./ranking { Entry, Ranking, item_of }
 
 // Up to here, an F64 adds whole numbers exactly.
@@ -62,6 +62,7 @@ pub fn Steering.new(edit ledger: Ledger, tolerance: Tolerance) -> Steering {
 
   steering.refresh(edit ledger)
   steering.find_worst(edit ledger)
+  for estimate in steering.estimates { steering.pace.watch(estimate.misfit.abs()) }
   steering
 }
 
@@ -130,6 +131,7 @@ pub fn Steering.notice(edit self, edit ledger: Ledger, corrections: [Correction]
     change = F64(correction.amount) * estimate.inverse_weight
     @travel += change.abs() + estimate.misfit.abs()
     estimate.misfit += change
+    @pace.watch(estimate.misfit.abs())
     @worst = max(@worst, @ranking.set(correction.slot, estimate.misfit))
   }
 
@@ -183,11 +185,14 @@ simd fn Steering.adjust_while_sure(edit self, edit ledger: Ledger, most: Size) -
 inline fn Steering.choose_step(edit self, slot: u32, links: [Link], is_on_border: Bool) -> F64 {
   own = @estimates[slot]
   (misfit, direction) = (own.misfit.abs(), if own.misfit < 0.0 { -1.0 } else { 1.0 })
-  if is_on_border { return direction * border_step(misfit) }
 
   var around = Surroundings.new()
   for link in links {
-    around.notice(misfit, direction * @estimates[link.slot].misfit, link.reach)
+    if is_on_border and link.slot >= @estimates.size {
+      around.notice_foreign(F64(link.weight) * own.inverse_weight)
+    } else {
+      around.notice(misfit, direction * @estimates[link.slot].misfit, link.reach)
+    }
   }
 
   direction * @pace.step(misfit, direction * F64(own.drift), 1.0 / own.inverse_weight, around)

@@ -6,10 +6,6 @@ import ./worker { Finished, Message, Worker }
 // This is the most that the runtime can start.
 pub type ThreadCount = Int where 1 <= it <= 256
 
-// A longer turn merges more corrections into each letter, and a shorter one keeps neighbors from
-// working on stale heights.
-const adjustments_per_turn = 256
-
 // Each operation's first argument picks a thread's mailbox, which has its own lock.
 port Mail {
   post(thread: Int, take message: Message)
@@ -40,7 +36,7 @@ fn work_until_stopped(edit own: Worker, thread: Int, bell: tasks.Notify) {
   loop {
     for message in Mail.collect(thread) { own.receive(message) }
     if own.has_stopped { return }
-    for envelope in take own.take_turn(adjustments_per_turn) {
+    for envelope in take own.take_turn(own.turn_length()) {
       Mail.post(envelope.to, envelope.message)
     }
 

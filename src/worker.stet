@@ -57,6 +57,10 @@ pub fn Worker.receive(edit self, message: Message) {
   }
 }
 
+// A longer turn merges more corrections into each letter, and a shorter one keeps neighbors from
+// working on stale heights.
+pub fn Worker.turn_length(self) -> Size { (@region.size() / 12).clamp(64, 1024) }
+
 // Makes up to `most` adjustments, and returns the mail to send. If the worker is then idle, it has
 // nothing more to do until it receives something.
 pub fn Worker.take_turn(edit self, most: Size) -> List<Envelope> {
