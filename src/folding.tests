@@ -10,10 +10,10 @@ test "a single loop folds down to its benchmark" {
 
 test "spurs, lines and repeats are folded, and junctions are kept" {
   pairs = ["a b", "a c", "a d", "b c", "b d", "c line", "line c", "line d", "line spur"]
-  network = survey.parse("benchmark a 0\n" + pairs.map(pair => "level {pair} 1").join("\n"))
-  junctions = fold(network).junctions
-  expect junctions.markers.map(marker => marker.name) == ["a", "b", "c", "d"]
-  expect junctions.measurements.size == 6
+  network = survey.parse("benchmark a 0\n" + pairs.map(pair => "level {pair} 1").join("\n")).network
+  folded = fold(network)
+  expect folded.kept == [0, 1, 2, 3] and folded.junctions.markers.size == 4  // a, b, c and d
+  expect folded.junctions.measurements.size == 6
 }
 
 test "the junctions' best heights unfold to the whole network's" (sketch: Sketch) {

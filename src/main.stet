@@ -60,11 +60,16 @@ fn stop(exit: Exit, message: Str) -> u8 {
 }
 
 fn adjust_and_print(options: Options) -> u8 {
-  network = survey.parse(io.reader_or_stdin(options.file?.path()).read_all())
+  surveyed = survey.read_from(io.reader_or_stdin(options.file?.path()))
+  network = surveyed.network
   if network.markers.is_empty() { fail EmptySurvey {} }
-  outcome = adjust(network, starting_heights(network, options), options)
+  start = starting_heights(network, options) catch Unanchored(e) {
+    return stop(:bad_input, "no measurements tie {surveyed.names.get(e.marker)} to a benchmark")
+  }
+
+  outcome = adjust(network, start, options)
   io.write_stdout(
-    report.results(network, outcome, options.settings_for(network), options.worst)
+    report.results(surveyed, outcome, options.settings_for(network), options.worst)
   ) catch e {
     return stop(:output_lost, "the output is incomplete: {e}")
   }
@@ -79,7 +84,6 @@ fn main() -> u8 {
     stop(:bad_input, match failure {
       io.Error(e) => "{e}"
       InvalidLine(e) => "line {e.line}: {e.problem.message}"
-      Unanchored(e) => "no measurements tie {e.name} to a benchmark"
       EmptySurvey(_) => "the survey is empty"
     })
   }

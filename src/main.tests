@@ -64,6 +64,13 @@ test "a survey of benchmarks alone still shows its misfits" with scenarios {
   })
 }
 
+test "a file may have a byte order mark, Windows line endings and no last one" with scenarios {
+  with_tool(() => {
+    expect run_command("", input: "\u{feff}{small_loop.trim().replace("\n", "\r\n")}")
+      == run_command("", input: small_loop)
+  })
+}
+
 test "bad input is refused" with scenarios {
   with_tool(() => {
     expect run_command("x") == refusal("\"x\": no such file or folder")

@@ -4,6 +4,9 @@
 // along a line of markers, by the square of their number.
 pub type Picometers = i128
 
+// A height or a rise as a survey gives it, in picometers.
+pub type Reading = Int where -1_000_000_000_000_000_000 <= it <= 1_000_000_000_000_000_000
+
 // How much a measurement counts. It's inversely proportional to the length that was leveled.
 pub type Weight = Int where it >= 1
 
@@ -17,11 +20,10 @@ pub type Tolerance = Int where it >= 1, "has to be at least 1"
 pub const weight_of_one_kilometer = 100_000_000
 
 // A benchmark is a marker that has a fixed height.
-pub data Marker { name: Text, fixed_height: Picometers? = none }
+pub data Marker { fixed_height: Reading? = none }
 
-// Says that the marker `to` is `rise` above `from`. `line` is where the survey's file has it.
-pub data Measurement { from: u32, to: u32, rise: Picometers, weight: Weight, line: Size = 0 }
-  where from != to
+// Says that the marker `to` is `rise` above `from`.
+pub data Measurement { from: u32, to: u32, rise: Picometers, weight: Weight } where from != to
 
 pub type Network {
   pub readonly markers: List<Marker>,
@@ -31,7 +33,7 @@ pub type Network {
 }
 
 // No chain of measurements leads from this marker to a benchmark, so it has no height.
-pub data Unanchored { name: Text }
+pub data Unanchored { marker: Size }
 
 pub fn Marker.is_free(self) -> Bool { @fixed_height is none }
 
@@ -127,7 +129,7 @@ pub fn Network.weights(self) -> List<Int> {
 
 // Gives each marker a first height, by adding up the rises from its nearest benchmark.
 pub fn Network.carried_heights(self) -> List<Picometers> {
-  var heights = @markers.map(marker => marker.fixed_height)
+  var heights = @markers.map(marker => marker.fixed_height.map(fixed => i128(fixed)))
   var waiting = Deque<(Size, Picometers)>()
   for marker, height in heights {
     if height is some(fixed) { waiting.push_back((marker, fixed)) }
@@ -144,5 +146,5 @@ pub fn Network.carried_heights(self) -> List<Picometers> {
     }
   }
 
-  List.filled_by(heights.size, at => heights[at] else fail Unanchored { name: @markers[at].name })
+  List.filled_by(heights.size, at => heights[at] else fail Unanchored { marker: at })
 }

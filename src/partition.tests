@@ -15,7 +15,7 @@ test "each free marker is in one region, and no benchmark is" (sketch: Sketch, t
 }
 
 test "a line is cut into stretches, even if the file starts in its middle" {
-  network = survey.parse("level c d 0\nlevel a b 0\nlevel e f 0\nlevel b c 0\nlevel d e 0")
-  members = Partition.new(network, 2).members
-  expect members.map(all => all.map(at => network.markers[at].name).join("")) == ["fed", "cba"]
+  line = survey.parse("level c d 0\nlevel a b 0\nlevel e f 0\nlevel b c 0\nlevel d e 0")
+  members = Partition.new(line.network, 2).members
+  expect members.map(all => all.map(at => line.names.get(at)).join("")) == ["fed", "cba"]
 }

@@ -2,6 +2,7 @@
 import unicode
 import ./adjustment { Outcome, Settings }
 import ./network { Measurement, Network, Picometers, weight_of_one_kilometer }
+import ./survey { Survey }
 import ./worker { Tally }
 
 // Every length is printed to a hundredth of a millimeter.
@@ -9,7 +10,7 @@ const picometers_per_tick = 10_000_000
 
 // `scaled` is the misfit in ticks, divided by the root of the measurement's length in kilometers.
 // Leveling errors grow with that root, so this compares long and short measurements fairly.
-type Fit { measurement: Measurement, misfit: Picometers, scaled: F64 }
+type Fit { index: Size, misfit: Picometers, scaled: F64 }
 
 // Prints a length in the unit that has `places` decimals down to a tick.
 fn length_text(length: Picometers, places: Size) -> Text {
@@ -34,10 +35,10 @@ fn verdict_text(outcome: Outcome, settings: Settings) -> Text {
   }
 }
 
-fn heights_table(network: Network, heights: [Picometers]) -> Text {
+fn heights_table(survey: Survey, heights: [Picometers]) -> Text {
   var rows: List<List<Text>> = [["marker", "height (m)"]]
-  for at, marker in network.markers {
-    var row: List<Text> = [marker.name, meters(heights[at])]
+  for at, marker in survey.network.markers {
+    var row: List<Text> = [survey.names.get(at), meters(heights[at])]
     if not marker.is_free() { row.push("fixed") }
     rows.push(row)
   }
@@ -48,11 +49,12 @@ fn heights_table(network: Network, heights: [Picometers]) -> Text {
 // Fits that print the same stay in the order of the file, so that the picometers by which runs
 // differ don't shuffle them.
 fn worst_fits(network: Network, heights: [Picometers], count: Size) -> List<Fit> {
-  var fits = network.measurements.map(measurement => {
+  var fits = List.filled_by(network.measurements.size, index => {
+    measurement = network.measurements[index]
     misfit = measurement.misfit(heights)
     kilometers = F64(weight_of_one_kilometer) / F64(measurement.weight)
     ticks = F64(misfit.abs()) / F64(picometers_per_tick)
-    Fit { measurement, misfit, scaled: (ticks / kilometers.sqrt()).round() }
+    Fit { index, misfit, scaled: (ticks / kilometers.sqrt()).round() }
   })
 
   fits.sort_by(fit => -fit.scaled)
@@ -60,16 +62,16 @@ fn worst_fits(network: Network, heights: [Picometers], count: Size) -> List<Fit>
   fits
 }
 
-fn fits_table(network: Network, fits: [Fit]) -> Text {
+fn fits_table(survey: Survey, fits: [Fit]) -> Text {
   var rows: List<List<Text>> = [
     ["line", "from", "to", "measured (m)", "misfit (mm)", "mm/sqrt(km)"],
   ]
   for fit in fits {
-    measurement = fit.measurement
+    measurement = survey.network.measurements[fit.index]
     rows.push([
-      "{measurement.line}",
-      network.markers[measurement.from].name,
-      network.markers[measurement.to].name,
+      "{survey.line_of(fit.index)}",
+      survey.names.get(measurement.from),
+      survey.names.get(measurement.to),
       meters(measurement.rise),
       millimeters(fit.misfit),
       (fit.scaled / 100.0).to_fixed(2),
@@ -80,11 +82,11 @@ fn fits_table(network: Network, fits: [Fit]) -> Text {
 }
 
 // Returns the verdict, the heights and the `worst_count` measurements that fit worst.
-pub fn results(network: Network, outcome: Outcome, settings: Settings, worst_count: Size) -> Text {
-  var text = "{verdict_text(outcome, settings)}\n{heights_table(network, outcome.heights)}"
-  fits = worst_fits(network, outcome.heights, worst_count)
+pub fn results(survey: Survey, outcome: Outcome, settings: Settings, worst_count: Size) -> Text {
+  var text = "{verdict_text(outcome, settings)}\n{heights_table(survey, outcome.heights)}"
+  fits = worst_fits(survey.network, outcome.heights, worst_count)
   if not fits.is_empty() {
-    text.add("\nMeasurements that fit worst:\n{fits_table(network, fits)}")
+    text.add("\nMeasurements that fit worst:\n{fits_table(survey, fits)}")
   }
 
   text

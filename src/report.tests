@@ -1,4 +1,4 @@
-import ./survey
+import ./survey { parse }
 
 test meters {
   0                  => "0.00000"
@@ -9,7 +9,8 @@ test meters {
 }
 
 test "fits are ranked by misfit for their length, and ties by line" {
-  network =
-    survey.parse("level a b 0.003 9000\nlevel a b -0.001\nlevel a b -0.001 250\nlevel a b 0")
-  expect worst_fits(network, [0, each(-9, 0, 9)], 3).map(fit => fit.measurement.line) == [3, 1, 2]
+  surveyed = parse("level a b 0.003 9000\nlevel a b -0.001\nlevel a b -0.001 250\nlevel a b 0")
+  expect worst_fits(surveyed.network, [0, each(-9, 0, 9)], 3)
+      .map(fit => surveyed.line_of(fit.index))
+    == [3, 1, 2]
 }

@@ -1,5 +1,5 @@
 // Networks for the other modules' tests.
-import ./network { Marker, Measurement, Network }
+import ./network { Marker, Measurement, Network, Reading }
 
 pub type Threads = Int where 1 <= it <= 5
 type Place = Int where 0 <= it < 12
@@ -14,12 +14,12 @@ pub data Sketch { stops: List<Stop>, crossings: List<(Place, Leg)> }
   where stops.size < 12, crossings.size <= 20
 
 pub fn draw(sketch: Sketch) -> Network {
-  var markers: List<Marker> = [Marker { name: "m0", fixed_height: 0 }]
+  var markers: List<Marker> = [Marker { fixed_height: 0 }]
   var measurements = List<Measurement>()
   for stop in sketch.stops {
     at = markers.size
-    fixed_height = if stop.is_benchmark { stop.fixed_height.map(n => i128(n)) } else { none }
-    markers.push(Marker { name: "m{at}", fixed_height })
+    fixed_height = if stop.is_benchmark { stop.fixed_height.map(n => Reading(n)) } else { none }
+    markers.push(Marker { fixed_height })
     measurements.push(measure(at, stop.leg.to % at, stop.leg))
   }
 
@@ -38,7 +38,7 @@ fn measure(from: Size, to: Size, leg: Leg) -> Measurement {
 // A loop that fails to close by 300. Its best heights are 1,000, 1,900 and 3,800.
 pub fn triangle() -> Network {
   Network.new(
-    [Marker { name: "a", fixed_height: 1000 }, Marker { name: "b" }, Marker { name: "c" }],
+    [Marker { fixed_height: 1000 }, Marker {}, Marker {}],
     [
       Measurement { from: 0, to: 1, rise: 1000, weight: 2 },
       Measurement { from: 1, to: 2, rise: 2000, weight: 2 },

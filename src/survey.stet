@@ -1,9 +1,13 @@
 // Reads a survey's file, whose format is in README.md.
-import ./network { Marker, Measurement, Network, Picometers, Weight, weight_of_one_kilometer }
+import io
+import ./names { Names, Register }
+import ./network { Marker, Measurement, Network, Reading, Weight, weight_of_one_kilometer }
 
 type Meters = Decimal(12)  // Its units are picometers.
 
-const picometers_per_kilometer = 1_000_000_000_000_000
+const picometers_per_meter = 1_000_000_000_000
+const picometers_per_digit: List<Int> = List.filled_by(13, places => 10.pow(12 - places))
+const weight_of_one_meter = 1000 * weight_of_one_kilometer
 
 pub table Problem    | message: Str {
   not_utf8           | "the line isn't UTF-8"
@@ -16,62 +20,127 @@ pub table Problem    | message: Str {
 
 pub data InvalidLine { line: Size, problem: Problem }
 
+// From this measurement until the next jump, each is on the line after the one before.
+type Jump { measurement: Size, line: Size }
+
+// Markers are numbered in the order that the file first names them.
+pub type Survey { pub readonly network: Network, pub readonly names: Names, jumps: List<Jump> }
+
 type Reader {
   markers: List<Marker> = [],
   measurements: List<Measurement> = [],
-  numbers: Map<Text, u32> = Map(),
+  register: Register = Register.new(),
+  jumps: List<Jump> = [],
+  line: Size = 0,
 }
 
-fn parse_height(word: Str) -> Picometers {
-  meters = Meters.read(word) else fail Problem.bad_height
-  if not -1_000_000 <= meters <= 1_000_000 { fail Problem.bad_height }
-  meters.units
+fn Jump.line_of(self, measurement: Size) -> Size { @line + measurement - @measurement }
+
+// Returns where the file has the measurement with this index.
+pub fn Survey.line_of(self, measurement: Size) -> Size {
+  @jumps[@jumps.partition_point(jump => jump.measurement <= measurement) - 1].line_of(measurement)
+}
+
+// Reads the usual spelling of a number, such as -1.25, and returns none for any other.
+inline fn usual_picometers(word: [u8]) -> Int? {
+  is_negative = word.starts_with("-")
+  unsigned = word[Int(is_negative)..]
+  if unsigned.size > 13 { return none }
+
+  var digits = 0, point = unsigned.size
+  for at, byte in unsigned {
+    if byte.is_digit() {
+      digits = 10 * digits + (byte - '0')
+    } else if byte == '.' and point == unsigned.size {
+      point = at
+    } else {
+      return none
+    }
+  }
+
+  if not 1 <= point <= 6 { return none }
+  (1 - 2 * Int(is_negative)) * digits * picometers_per_digit[max(unsigned.size - point - 1, 0)]
+}
+
+fn picometers(word: Str) -> Int? { usual_picometers(word) else Meters.read(word)?.units }
+
+fn parse_height(word: Str) -> Reading {
+  Reading.of(picometers(word) else fail Problem.bad_height) else fail Problem.bad_height
 }
 
 fn parse_length_as_weight(word: Str) -> Weight {
-  meters = Meters.read(word) else fail Problem.bad_length
-  if not 1 <= meters <= 1_000_000 { fail Problem.bad_length }
-  Int(i128(weight_of_one_kilometer) * picometers_per_kilometer / meters.units)
+  length = picometers(word) else fail Problem.bad_length
+  if not picometers_per_meter <= length <= 1_000_000 * picometers_per_meter {
+    fail Problem.bad_length
+  }
+
+  Int(i128(weight_of_one_meter) * picometers_per_meter / length)
 }
 
 // Returns the number of the marker with this name, and adds the marker if it's new.
 fn Reader.marker(edit self, name: Str) -> u32 {
-  number = @numbers.get_or_insert(name, u32(@markers.size))
-  if number == @markers.size { @markers.push(Marker { name }) }
+  number = @register.number(name)
+  if number == @markers.size { @markers.push(Marker {}) }
   number
 }
 
-fn Reader.add_benchmark(edit self, name: Str, height: Picometers) {
+fn Reader.add_benchmark(edit self, name: Str, height: Reading) {
   number = @marker(name)
   edit marker = @markers[number]
   if not marker.is_free() { fail Problem.repeated_benchmark }
   marker.fixed_height = height
 }
 
-fn Reader.add_line(edit self, bytes: [u8], line: Size) {
+fn Reader.add_measurement(edit self, start: Str, end: Str, rise: Str, length: Str?) {
+  (from, to) = (@marker(start), @marker(end))
+  if from == to { fail Problem.same_marker }
+  weight = length.map(parse_length_as_weight) else weight_of_one_kilometer
+  if @jumps.last()?.line_of(@measurements.size) != @line {
+    @jumps.push(Jump { measurement: @measurements.size, line: @line })
+  }
+
+  @measurements.push(Measurement { from, to, rise: parse_height(rise), weight })
+}
+
+fn Reader.add_record(edit self, bytes: [u8]) {
   text = bytes.utf8() else fail Problem.not_utf8
-  var words = text.words().list()
-  if words.find_where(word => word.starts_with("#")) is some(comment) { words.truncate(comment) }
-  match words {
+  var words: [Str; 5] = [""; 5], count = 0
+  for word in text.words() {
+    if word.starts_with("#") { break }
+    if count == words.size { fail Problem.unknown_record }
+    words[count] = word
+    count += 1
+  }
+
+  match words[..count] {
     [] => {}
     ["benchmark", name, height] => @add_benchmark(name, parse_height(height))
-    ["level", start, end, rise, ..] if words.size <= 5 => {
-      if start == end { fail Problem.same_marker }
-      (from, to) = (@marker(start), @marker(end))
-      weight = words.get(4).map(parse_length_as_weight) else weight_of_one_kilometer
-      @measurements.push(Measurement { from, to, rise: parse_height(rise), weight, line })
-    }
+    ["level", start, end, rise] => @add_measurement(start, end, rise, none)
+    ["level", start, end, rise, length] => @add_measurement(start, end, rise, length)
     else => fail Problem.unknown_record
   }
 }
 
-// Markers are numbered in the order that the file first names them.
-pub fn parse(file: [u8]) -> Network {
-  var reader = Reader {}, line: Size = 0
-  for bytes in (file.strip_prefix("\u{feff}") else file).split('\n') {
-    line += 1
-    reader.add_line(bytes, line) catch problem { fail InvalidLine { line, problem } }
-  }
+fn Reader.add_line(edit self, bytes: [u8]) {
+  @line += 1
+  @add_record(bytes) catch problem { fail InvalidLine { line: @line, problem } }
+}
 
-  Network.new(reader.markers, reader.measurements)
+fn Reader.finish(take self) -> Survey {
+  Reader { markers, measurements, register, jumps, .. } = take self
+  names = register.into_names()
+  Survey { network: Network.new(markers, measurements), names, jumps }
+}
+
+// Holds only a piece of the file at a time.
+pub fn read_from(take file: io.Reader) -> Survey {
+  var reader = Reader {}
+  file.each_line(bytes => reader.add_line(bytes))
+  reader.finish()
+}
+
+pub fn parse(file: [u8]) -> Survey {
+  var reader = Reader {}
+  for bytes in (file.strip_prefix("\u{feff}") else file).split('\n') { reader.add_line(bytes) }
+  reader.finish()
 }

@@ -1,10 +1,13 @@
 test "a survey is read with its comments, blank lines and Windows line endings" {
   file = "\u{feff}# Dike 7\r\n\nlevel p#1 é -0.25 500 # windy\nbenchmark é 1.5\r\nlevel\té p#1 +2"
-  expect parse(file) == Network.new(
-    [Marker { name: "p#1" }, Marker { name: "é", fixed_height: 1_500_000_000_000 }],
+  survey = parse(file)
+  expect survey.names.count() == 2 and survey.names.get(0) == "p#1" and survey.names.get(1) == "é"
+  expect survey.line_of(0) == 3 and survey.line_of(1) == 5
+  expect survey.network == Network.new(
+    [Marker {}, Marker { fixed_height: 1_500_000_000_000 }],
     [
-      Measurement { from: 0, to: 1, rise: -250_000_000_000, weight: 200_000_000, line: 3 },
-      Measurement { from: 1, to: 0, rise: 2_000_000_000_000, weight: 100_000_000, line: 5 },
+      Measurement { from: 0, to: 1, rise: -250_000_000_000, weight: 200_000_000 },
+      Measurement { from: 1, to: 0, rise: 2_000_000_000_000, weight: 100_000_000 },
     ],
   )
 }
@@ -32,3 +35,18 @@ test problem_in {
 }
 
 expect parse([255]) fails InvalidLine { line: 1, problem: :not_utf8 }
+
+test "each measurement's line is remembered" (is_measurement: List<Bool>) {
+  survey = parse(is_measurement.map(it => if it { "level a b 0" } else { "#" }).join("\n"))
+  expect List.filled_by(survey.network.measurements.size, at => survey.line_of(at))
+    == List.filled_by(is_measurement.size, at => at + 1).filter(line => is_measurement[line - 1])
+}
+
+test "a number is read as Decimal reads it" (whole: u32, fraction: u64, places: u8) {
+  digits = fraction.zero_pad(14)
+  start = "{each("", "-", "+", "--", ".")}{whole % each(10, 1_100_000)}"
+  word = "{start}{each(".", "", "e", ".0.")}{digits[..places % 15]}"
+  expect picometers(word) == Meters.read(word)?.units
+}
+
+expect picometers(each("", "-", ".", "-.")) is none

@@ -13,7 +13,7 @@ const loops = """
   """
 
 test "threads that run at once settle and leave no mail, however they're scheduled" {
-  network = survey.parse(loops)
+  network = survey.parse(loops).network
   (partition, start) = (Partition.new(network, 3), network.carried_heights())
   workers = simulate(only: [], () => run(3, thread => {
     Worker.new(Region.new(Ledger.new(network, partition, thread, start), 1), thread, 3, 1000)

@@ -1,0 +1,51 @@
+// The markers' names, kept end to end in one text.
+
+pub type Names { text: Text = "", bounds: List<Size> = [0] }
+
+// Numbers names in the order that they first come. `cells` is a hash table with linear probing,
+// whose size is a power of two. A cell holds a name's number plus one, or zero if it's free.
+pub type Register { names: Names = Names {}, cells: List<u32> = List.filled(64, u32(0)) }
+
+pub fn Names.count(self) -> Size { @bounds.size - 1 }
+
+pub inline fn Names.get(self, number: Size) -> Str { @text[@bounds[number]..@bounds[number + 1]] }
+
+// Says whether each byte of each name prints as itself, in one column.
+pub fn Names.are_printable_ascii(self) -> Bool { @text.bytes.all(byte => byte is ' '..='~') }
+
+pub fn Register.new() -> Register { Register {} }
+
+pub fn Register.into_names(take self) -> Names { @names }
+
+inline fn hash(name: Str) -> Size {
+  var mixed: u64 = 0
+  for byte in name.bytes { mixed = (mixed ^ u64(byte)) *% 0x9e37_79b9_7f4a_7c15 }
+  Int(mixed >> 32)
+}
+
+// Returns the name's number, which is the count of earlier names if it's new.
+pub fn Register.number(edit self, name: Str) -> u32 {
+  mask = @cells.size - 1
+  var at = hash(name) & mask
+  while @cells[at] != 0 {
+    if @names.get(@cells[at] - 1) == name { return @cells[at] - 1 }
+    at = (at + 1) & mask
+  }
+
+  number = u32(@names.count())
+  @names.text.add(name)
+  @names.bounds.push(@names.text.size)
+  @cells[at] = number + 1
+  if 2 * @names.count() > @cells.size { @grow() }
+  number
+}
+
+fn Register.grow(edit self) {
+  @cells = List.filled(2 * @cells.size, u32(0))
+  mask = @cells.size - 1
+  for number in 0..@names.count() {
+    var at = hash(@names.get(number)) & mask
+    while @cells[at] != 0 { at = (at + 1) & mask }
+    @cells[at] = u32(number + 1)
+  }
+}
