@@ -12,12 +12,21 @@ const picometers_per_tick = 10_000_000
 // Leveling errors grow with that root, so this compares long and short measurements fairly.
 type Fit { index: Size, misfit: Picometers, scaled: F64 }
 
-// Prints a length in the unit that has `places` decimals down to a tick.
+// Adds a length in the unit that has `places` decimals down to a tick.
+inline fn add_length(edit text: Text, length: Picometers, places: Size) {
+  rounded = length.abs() + picometers_per_tick / 2
+  ticks = Int.of(rounded).map(small => small / picometers_per_tick)
+    else Int(rounded / picometers_per_tick)
+  if length < 0 and ticks > 0 { text.push('-') }
+  text.add_int(ticks / 10.pow(places))
+  text.push('.')
+  for place in reverse 0..places { text.push('0' + u8(ticks / 10.pow(place) % 10)) }
+}
+
 fn length_text(length: Picometers, places: Size) -> Text {
-  ticks = (length.abs() + picometers_per_tick / 2) / picometers_per_tick
-  digits = ticks.text().pad_start(places + 1, '0')
-  sign = if length < 0 and ticks > 0 { "-" } else { "" }
-  "{sign}{digits[..digits.size - places]}.{digits[digits.size - places..]}"
+  var text = ""
+  add_length(edit text, length, places)
+  text
 }
 
 fn meters(length: Picometers) -> Text { length_text(length, 5) }
@@ -35,7 +44,7 @@ fn verdict_text(outcome: Outcome, settings: Settings) -> Text {
   }
 }
 
-fn heights_table(survey: Survey, heights: [Picometers]) -> Text {
+fn plain_heights_table(survey: Survey, heights: [Picometers]) -> Text {
   var rows: List<List<Text>> = [["marker", "height (m)"]]
   for at, marker in survey.network.markers {
     var row: List<Text> = [survey.names.get(at), meters(heights[at])]
@@ -46,19 +55,61 @@ fn heights_table(survey: Survey, heights: [Picometers]) -> Text {
   unicode.format_table(rows, [:left, :right])
 }
 
+fn heights_table(survey: Survey, heights: [Picometers]) -> Text {
+  if not survey.names.are_printable_ascii() { return plain_heights_table(survey, heights) }
+
+  var name_width = "marker".size
+  for at in 0..heights.size { name_width = max(name_width, survey.names.get(at).size) }
+  var height_width = "height (m)".size
+  for extreme in [heights.min(), heights.max()] {
+    if extreme is some(height) { height_width = max(height_width, meters(height).size) }
+  }
+
+  width = name_width + 2 + height_width
+  spaces = " ".repeat(width)
+  var text = "marker{"height (m)".pad_start(width - "marker".size)}\n", height = ""
+  for at, marker in survey.network.markers {
+    name = survey.names.get(at)
+    height.clear()
+    add_length(edit height, heights[at], 5)
+    text.add("{name}{spaces[name.size + height.size..]}{height}")
+    if not marker.is_free() { text.add("  fixed") }
+    text.push('\n')
+  }
+
+  text
+}
+
+fn fit_of(network: Network, heights: [Picometers], index: Size) -> Fit {
+  measurement = network.measurements[index]
+  misfit = measurement.misfit(heights)
+  kilometers = F64(weight_of_one_kilometer) / F64(measurement.weight)
+  ticks = F64(misfit.abs()) / F64(picometers_per_tick)
+  Fit { index, misfit, scaled: (ticks / kilometers.sqrt()).round() }
+}
+
 // Fits that print the same stay in the order of the file, so that the picometers by which runs
 // differ don't shuffle them.
-fn worst_fits(network: Network, heights: [Picometers], count: Size) -> List<Fit> {
-  var fits = List.filled_by(network.measurements.size, index => {
-    measurement = network.measurements[index]
-    misfit = measurement.misfit(heights)
-    kilometers = F64(weight_of_one_kilometer) / F64(measurement.weight)
-    ticks = F64(misfit.abs()) / F64(picometers_per_tick)
-    Fit { index, misfit, scaled: (ticks / kilometers.sqrt()).round() }
-  })
-
+fn keep_worst(edit fits: List<Fit>, count: Size) {
   fits.sort_by(fit => -fit.scaled)
   fits.truncate(count)
+}
+
+fn worst_fits(network: Network, heights: [Picometers], count: Size) -> List<Fit> {
+  if count == 0 { return [] }
+
+  var fits = List<Fit>(), to_beat = -1.0
+  for index in 0..network.measurements.size {
+    fit = fit_of(network, heights, index)
+    if fit.scaled <= to_beat { continue }
+    fits.push(fit)
+    if fits.size == 2 * count {
+      keep_worst(edit fits, count)
+      to_beat = fits[count - 1].scaled
+    }
+  }
+
+  keep_worst(edit fits, count)
   fits
 }
 

@@ -6,6 +6,7 @@ test meters {
   -5_000_000         => "-0.00001"
   999_995_000_000    => "1.00000"
   -6_760_000_000_000 => "-6.76000"
+  -(i128(1) << 70)   => "-1180591620.71741"
 }
 
 test "fits are ranked by misfit for their length, and ties by line" {
@@ -13,4 +14,23 @@ test "fits are ranked by misfit for their length, and ties by line" {
   expect worst_fits(surveyed.network, [0, each(-9, 0, 9)], 3)
       .map(fit => surveyed.line_of(fit.index))
     == [3, 1, 2]
+}
+
+test "the worst fits are the first of all the fits, sorted" (rises: List<i8>, count: u8) {
+  network = parse(rises.map(rise => "level a b {rise / 16}").join("\n")).network
+  all = List.filled_by(rises.size, index => fit_of(network, [0, 0], index))
+  expect worst_fits(network, [0, 0], count % 9)
+    == all.sorted_by(fit => (-fit.scaled, fit.index)).first_items(count % 9)
+}
+
+test "heights are laid out as any other table is" (markers: List<(u32, Int, Bool)>) {
+  ending = each("", "-of-the-north-dike", "é", "堤", "\u{7f}")
+  lines = List.filled_by(markers.size, at => {
+    name = "{markers[at].0}.{at}{ending}"
+    if markers[at].2 { "benchmark {name} 0\n" } else { "level a {name} 0\n" }
+  })
+
+  surveyed = parse("benchmark a 0\n" + lines.join(""))
+  heights = [i128(0)] + markers.map(marker => i128(marker.1) * 1000)
+  expect heights_table(surveyed, heights) == plain_heights_table(surveyed, heights)
 }
