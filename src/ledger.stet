@@ -111,6 +111,8 @@ fn Ledger.add_member(edit self, member: Member, links: [Link]) {
   @members.push(member)
 }
 
+pub fn Ledger.into_members(take self) -> List<Member> { @members }
+
 pub inline fn Ledger.links_of(self, slot: u32) -> [Link] { links_in(@rows, @long_rows, slot) }
 
 inline fn links_in(rows: [[Link; row_size]], long_rows: Map<u32, List<Link>>, slot: u32) -> [Link] {

@@ -41,7 +41,7 @@ fn Options.settings_for(self, network: Network) -> Settings {
   Settings { threads: @threads else useful_threads, tolerance: @tolerance, limit: @limit }
 }
 
-fn adjust(network: Network, start: [Picometers], options: Options) -> Outcome {
+fn adjust(network: Network, take start: List<Picometers>, options: Options) -> Outcome {
   outcome = adjustment.run(network, start, options.settings_for(network))
   if options.stats { io.print_error(report.traffic(outcome.tallies)) }
   outcome

@@ -17,16 +17,16 @@ pub fn Register.new() -> Register { Register {} }
 
 pub fn Register.into_names(take self) -> Names { @names }
 
-inline fn hash(name: Str) -> Size {
+inline fn Register.first_cell(self, name: Str) -> Size {
   var mixed: u64 = 0
-  for byte in name.bytes { mixed = (mixed ^ u64(byte)) *% 0x9e37_79b9_7f4a_7c15 }
-  Int(mixed >> 32)
+  for byte in name.bytes { mixed = (mixed +% u64(byte)) *% 0x9e37_79b9_7f4a_7c15 }
+  Int(mixed.mul_high(u64(@cells.size)))
 }
 
 // Returns the name's number, which is the count of earlier names if it's new.
 pub fn Register.number(edit self, name: Str) -> u32 {
   mask = @cells.size - 1
-  var at = hash(name) & mask
+  var at = @first_cell(name)
   while @cells[at] != 0 {
     if @names.get(@cells[at] - 1) == name { return @cells[at] - 1 }
     at = (at + 1) & mask
@@ -44,7 +44,7 @@ fn Register.grow(edit self) {
   @cells = List.filled(2 * @cells.size, u32(0))
   mask = @cells.size - 1
   for number in 0..@names.count() {
-    var at = hash(@names.get(number)) & mask
+    var at = @first_cell(@names.get(number))
     while @cells[at] != 0 { at = (at + 1) & mask }
     @cells[at] = u32(number + 1)
   }

@@ -1,5 +1,5 @@
 // One thread's share of the network: its exact books, and the estimates that steer its work.
-import ./ledger { Correction, Ledger, Letter }
+import ./ledger { Correction, Ledger, Letter, Member }
 import ./network { Tolerance }
 import ./steering { Steering }
 
@@ -25,8 +25,8 @@ pub fn Region.receive(edit self, corrections: [Correction]) {
 // These are complete, since a step on the border is booked at once.
 pub fn Region.take_letters(edit self) -> List<Letter> { @ledger.take_letters() }
 
-// Returns the ledger, with every step booked.
-pub fn Region.close(take self) -> Ledger {
+// Returns the members, with every step booked.
+pub fn Region.close(take self) -> List<Member> {
   @steering.book_steps(edit @ledger)
-  @ledger
+  @ledger.into_members()
 }

@@ -1,4 +1,3 @@
-import ./ledger { Member }
 import ./network { Measurement, Network }
 import ./partition { Partition }
 import ./samples { Sketch, Threads, draw, triangle }
@@ -14,7 +13,7 @@ fn regions_of(network: Network, count: Size) -> List<Region> {
 }
 
 // Closes a copy, so that looking doesn't book the region's own steps.
-fn Region.members(self) -> List<Member> { (copy self).close().members }
+fn Region.members(self) -> List<Member> { (copy self).close() }
 
 // Multiplies the rises by up to 2^48, which makes steps that neither an Int nor an F64 can add up.
 fn steepened(network: Network, steepness: u8) -> Network {

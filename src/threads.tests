@@ -19,7 +19,7 @@ test "threads that run at once settle and leave no mail, however they're schedul
     Worker.new(Region.new(Ledger.new(network, partition, thread, start), 1), thread, 3, 1000)
   }))
 
-  members = workers.flat_map(one => one.ledger.members)
+  members = workers.flat_map(one => one.members)
   expect members.all(member => member.imbalance.abs() <= member.weight)
   expect workers.all(one => one.tally.letters_received > 0)
   expect workers.sum(one => one.tally.letters_sent - one.tally.letters_received) == 0

@@ -1,6 +1,6 @@
 // What one thread does with its mail and its turns. It uses no port, so a test can run workers in
 // any order and hold their mail back.
-import ./ledger { Correction, Ledger }
+import ./ledger { Correction, Member }
 import ./region { Region }
 import ./safra { Station, Token }
 
@@ -27,7 +27,7 @@ pub type Worker {
 }
 
 // What a worker hands in when it has stopped.
-pub data Finished { ledger: Ledger, tally: Tally }
+pub data Finished { members: List<Member>, tally: Tally }
 
 // Makes one of `count` workers, which will make at most `limit` adjustments.
 pub fn Worker.new(take region: Region, number: Size, count: Size, limit: Size) -> Worker {
@@ -36,7 +36,7 @@ pub fn Worker.new(take region: Region, number: Size, count: Size, limit: Size) -
 
 pub fn Worker.finish(take self) -> Finished {
   Worker { region, tally, .. } = take self
-  Finished { ledger: region.close(), tally }
+  Finished { members: region.close(), tally }
 }
 
 fn Worker.is_at_limit(self) -> Bool { @tally.adjustments >= @limit }

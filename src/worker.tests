@@ -1,4 +1,5 @@
 import random
+import ./ledger { Ledger }
 import ./network { Network }
 import ./partition { Partition }
 import ./samples { Leg, Sketch, Stop, Threads, draw }
@@ -85,7 +86,7 @@ test "workers that reach their limit still drain their mail" (
   run_in_any_order(edit workers, seed)
   expect workers.all(one => one.tally.adjustments <= limit)
 
-  members = workers.flat_map(one => one.finish().ledger.members)
+  members = workers.flat_map(one => one.finish().members)
   var heights = network.carried_heights()
   for member in members { heights[member.marker] = member.height }
   imbalances = network.imbalances(heights)
