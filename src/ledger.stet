@@ -37,6 +37,7 @@ pub type Ledger {
   long_rows: Map<u32, List<Link>> = Map(),  // the links of the other members, by slot
   outbox: List<Owed> = [],
   unsent: List<u32> = [],  // has the index of each entry of the outbox that isn't zero
+  blank_letters: List<List<Correction>> = [],
 }
 
 // Opens the ledger of one region, with its markers at these heights.
@@ -139,6 +140,12 @@ pub fn Ledger.receive(edit self, correction: Correction) {
   @members[correction.slot].imbalance += correction.amount
 }
 
+// Keeps a few letters to write on again, since freeing another thread's lists makes the heap grow.
+pub fn Ledger.recycle(edit self, take letter: List<Correction>) {
+  letter.clear()
+  if @blank_letters.size < 16 { @blank_letters.push(letter) }
+}
+
 // Empties the outbox into one letter for each region that's owed anything.
 pub fn Ledger.take_letters(edit self) -> List<Letter> {
   var letters = List<Letter>()
@@ -149,7 +156,11 @@ pub fn Ledger.take_letters(edit self) -> List<Letter> {
     correction = Correction { slot: owed.address.slot, amount: replace(edit owed.amount, 0) }
     match letters.find_where(letter => letter.to == to) {
       some(at) => letters[at].corrections.push(correction)
-      none => letters.push(Letter { to, corrections: [correction] })
+      none => {
+        var corrections = @blank_letters.pop() else []
+        corrections.push(correction)
+        letters.push(Letter { to, corrections })
+      }
     }
   }
 

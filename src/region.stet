@@ -17,9 +17,10 @@ pub fn Region.is_within_tolerance(self) -> Bool { @steering.is_within_tolerance 
 // Adjusts the worst marker up to `most` times, and returns how many times it did.
 pub fn Region.adjust(edit self, most: Size) -> Size { @steering.adjust(edit @ledger, most) }
 
-pub fn Region.receive(edit self, corrections: [Correction]) {
+pub fn Region.receive(edit self, take corrections: List<Correction>) {
   for correction in corrections { @ledger.receive(correction) }
   @steering.notice(edit @ledger, corrections)
+  @ledger.recycle(corrections)
 }
 
 // These are complete, since a step on the border is booked at once.

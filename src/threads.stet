@@ -34,7 +34,7 @@ Mailbox is Mail {
 
 fn work_until_stopped(edit own: Worker, thread: Int, bell: tasks.Notify) {
   loop {
-    for message in Mail.collect(thread) { own.receive(message) }
+    for message in take Mail.collect(thread) { own.receive(message) }
     if own.has_stopped { return }
     for envelope in take own.take_turn(own.turn_length()) {
       Mail.post(envelope.to, envelope.message)

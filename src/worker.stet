@@ -45,8 +45,8 @@ fn Worker.is_at_limit(self) -> Bool { @tally.adjustments >= @limit }
 // just as a settled one does, with its mail drained.
 pub fn Worker.is_idle(self) -> Bool { @is_at_limit() or @region.is_within_tolerance() }
 
-pub fn Worker.receive(edit self, message: Message) {
-  match message {
+pub fn Worker.receive(edit self, take message: Message) {
+  match take message {
     :corrections(corrections) => {
       @station.count_received()
       @tally.letters_received += 1
