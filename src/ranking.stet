@@ -67,12 +67,14 @@ pub inline fn Ranking.search_from(edit self, item: u32) -> Entry {
 
   // A bound is left out of the scan of its own level, so that no scan waits for another.
   @blocks[block] = 0
+  if not @groups.is_empty() { @groups[group] = 0 }
   in_block = highest_of(@items.chunk(block, block_size))
   in_group = max(in_block, highest_of(@blocks.chunk_up_to(group, group_size)))
   @blocks[block] = in_block
   if @groups.is_empty() { return in_group }
+  highest = max(in_group, highest_of(@groups))
   @groups[group] = in_group
-  highest_of(@groups)
+  highest
 }
 
 // Returns the highest entry, or zero if there are none, given any bound on them.

@@ -158,7 +158,11 @@ simd fn Steering.adjust_while_sure(edit self, edit ledger: Ledger, most: Size) -
     site = @estimates[slot].site
     step = match site {
       :line => @move(slot, ledger.rows[slot][..2], false)
-      :mesh => @move(slot, ledger.rows[slot], false)
+      :mesh => {
+        // One is likely to be next.
+        for link in ledger.rows[slot] { ledger.rows.prefetch(link.slot) }
+        @move(slot, ledger.rows[slot], false)
+      }
       else => {
         hint.cold_path()
         @move(slot, ledger.links_of(slot), site is :border)
