@@ -8,10 +8,11 @@
 // Such a step can raise the sum of squared misfits, which least squares has to lower. So it's paid
 // for from a credit that holds only part of what earlier steps gained, and the sum has to fall.
 //
-// The constants were searched for on lines, ladders and meshes. None is critical.
+// The constants were searched for on lines, ladders and meshes.
 
 const plain_overshoot = 1.625  // the best fixed factor, which is used when there's no credit
-const handover = 0.998  // a marker's misfit after its longest step, over its worst neighbor's
+const final_overshoot = 1.3
+const handover = 0.998   // a marker's misfit after its longest step, over its worst neighbor's
 const drift_rate = 0.28  // how much of a marker's drift its latest step makes up
 
 // What a step has to allow for, of the marker's neighbors. Every length in this module is measured
@@ -25,6 +26,7 @@ pub type Surroundings {
 pub type Pace {
   level: F64 = F64.infinity(),  // about the least that the worst misfit has lately been
   level_rise: F64,
+  final_level: F64,  // below this, little is left but the waves themselves, so they're damped
   credit: F64 = 0.0,
   credit_kept: F64,
   sweeps: F64 = 0.0,  // the adjustments so far, for each marker
@@ -55,12 +57,13 @@ pub inline fn Surroundings.notice(edit self, misfit: F64, neighbor_misfit: F64, 
 
 pub inline fn Surroundings.notice_foreign(edit self, part: F64) { @foreign_part += part }
 
-pub fn Pace.new(marker_count: Size) -> Pace {
+pub fn Pace.new(marker_count: Size, tolerance: Int) -> Pace {
   sweeps_per_step = 1.0 / F64(max(marker_count, 1))
   Pace {
     level_rise: 1.0 + 0.27 * sweeps_per_step,
     credit_kept: 1.0 - 0.22 * sweeps_per_step,
     sweeps_per_step,
+    final_level: 3.5 * F64(tolerance),
   }
 }
 
@@ -75,8 +78,8 @@ pub fn Pace.watch(edit self, misfit: F64) {
 
 // A marker on a border doesn't overshoot unless it can pay, since its neighbor may be moving to
 // meet it, and the two would swing ever further apart.
-inline fn Surroundings.plain_step(self, misfit: F64) -> F64 {
-  larger(if @foreign_part > 0.0 { misfit } else { plain_overshoot * misfit }, 1.0).trunc()
+inline fn Surroundings.plain_step(self, misfit: F64, overshoot: F64) -> F64 {
+  larger(if @foreign_part > 0.0 { misfit } else { overshoot * misfit }, 1.0).trunc()
 }
 
 // Returns a marker's drift, which is the mean of its recent steps, after one more.
@@ -101,8 +104,10 @@ pub inline fn Pace.step(
   longest = larger(around.longest_step, misfit + 0.92 * @level)
   shortest = larger(around.most_opposed.mul_add(0.46, 0.72 * misfit), 1.0)
   var step = larger(smaller(wanted, longest), shortest).trunc()
-  if @sweeps <= @plain_until or @credit + around.gain(step, misfit, weight) <= 0.0 {
-    step = around.plain_step(misfit)
+  if @level < @final_level and @sweeps > @plain_until {
+    step = around.plain_step(misfit, final_overshoot)
+  } else if @sweeps <= @plain_until or @credit + around.gain(step, misfit, weight) <= 0.0 {
+    step = around.plain_step(misfit, plain_overshoot)
   }
 
   // The longer a run takes, the less of each gain is written off.

@@ -1,7 +1,7 @@
 data Situation { excess: u16, drift: i32, weight: u8, neighbors: List<(i8, u8)> }
 
 test "steps are whole, and the sum of squares stays below its start" (situations: List<Situation>) {
-  var pace = Pace.new(each(1, 3)), change_of_sum = 0.0
+  var pace = Pace.new(each(1, 3), 1), change_of_sum = 0.0
   for _ in 0..10 {
     for one in situations {
       misfit = 1.0 + (F64(one.excess) + 1.0) / 16.0
@@ -30,7 +30,7 @@ fn Pace.eager_step(edit self, foreign_part: F64) -> F64 {
 
 test "an alarming misfit makes steps plain until the run is four times as old" {
   (foreign_part, plain) = each((0.0, 1625.0), (0.5, 1000.0))
-  var pace = Pace.new(1)
+  var pace = Pace.new(1, 1)
   pace.watch(1000.0)
   for sweep in 0..10 {
     expect (pace.eager_step(foreign_part) == plain) == (sweep <= 4)

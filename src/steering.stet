@@ -56,7 +56,7 @@ pub fn Steering.new(edit ledger: Ledger, tolerance: Tolerance) -> Steering {
   var steering = Steering {
     estimates,
     ranking: Ranking.new(u32(count)),
-    pace: Pace.new(count),
+    pace: Pace.new(count, tolerance),
     tolerance,
   }
 
