@@ -52,7 +52,7 @@ fn starting_heights(network: Network, options: Options) -> List<Picometers> {
 
   // The junctions needn't settle, since the verdict comes from the run on the whole network.
   folded = folding.fold(network)
-  folded.unfold(adjust(folded.junctions, folded.junctions.carried_heights(), options).heights)
+  folded.unfold(adjust(folded.junctions, folded.carried_heights(), options).heights)
 }
 
 fn stop(exit: Exit, message: Str) -> u8 {

@@ -81,6 +81,8 @@ test "bad input is refused" with scenarios {
       == refusal("no measurements tie b to a benchmark")
     expect run_command("--fold-lines", input: "benchmark a 0\nlevel b c 1")
       == refusal("no measurements tie b to a benchmark")
+    expect run_command("--fold-lines", input: "benchmark a 0\nlevel a spur 1\nlevel b c 1")
+      == refusal("no measurements tie b to a benchmark")
     for option in ["--threads 0", "--threads 257", "--tolerance 0", "--limit -1", "--worst -1"] {
       expect run_command("polder.txt {option}").exit_code == 2
     }
