@@ -1,5 +1,22 @@
 import ./least_squares { best_heights }
+import ./plain
 import ./samples { Sketch, Threads, draw, triangle }
+import ./survey
+
+const polder: Str = embed "../examples/polder.txt"
+
+fn agrees_with_plain(network: Network, count: Threads) -> Bool {
+  settings = Settings { threads: count, tolerance: 1, limit: 1_000_000 }
+  heights = run(network, network.carried_heights(), settings).heights
+  expected = plain.settled_heights(network, 1)
+  List.filled_by(heights.size, at => heights[at] - expected[at]).all(gap => gap.abs() <= 1000)
+}
+
+test "a run settles within a nanometer of the plain method" (sketch: Sketch, count: Threads) {
+  expect agrees_with_plain(draw(sketch), count)
+}
+
+expect agrees_with_plain(survey.parse(polder).network, each(1, 2, 4))
 
 test "a run settles within a nanometer of least squares" (sketch: Sketch, count: Threads) {
   network = draw(sketch)

@@ -1,6 +1,7 @@
 import ./network { Measurement, Network }
 import ./partition { Partition }
 import ./samples { Sketch, Threads, draw, triangle }
+import ./survey
 
 type Action = adjust(u8) | send(u8) | deliver(u8)
 
@@ -67,9 +68,8 @@ test "corrections for the same marker are merged" (sketch: Sketch, threads: Thre
 
 fn Member.mean_misfit(self) -> F64 { F64(@imbalance.abs()) / F64(@weight) }
 
-test "only the worst marker moves" (sketch: Sketch, steepness: u8) {
-  var region = copy regions_of(steepened(draw(sketch), each(0, steepness)), 1)[0]
-  for _ in 0..400 {
+fn expect_worst_first(take region: Region, steps: Size) {
+  for _ in 0..steps {
     before = region.members()
     has_moved = region.adjust(1) == 1
     after = region.members()
@@ -82,6 +82,10 @@ test "only the worst marker moves" (sketch: Sketch, steepness: u8) {
       expect before.all(other => other.mean_misfit() <= member.mean_misfit() * 1.000001)
     }
   }
+}
+
+test "only the worst marker moves" (sketch: Sketch, steepness: u8) {
+  expect_worst_first(regions_of(steepened(draw(sketch), each(0, steepness)), 1)[0], 400)
 }
 
 test "a loop's misclosure is spread evenly" {
@@ -111,4 +115,15 @@ test "corrections that dwarf an imbalance and then cancel don't hide it" {
   }
 
   expect not region.is_within_tolerance()
+}
+
+test "the worst marker moves first in a mesh of several blocks, with its border and a hub" {
+  var lines = "benchmark 0 0\n"
+  for at in 0..300 {
+    for far in [at + 1, at + 17] + (if at % 40 == 5 { [150] } else { [] }) {
+      lines.add("level {at} {far} 0.00{at * far % 97} {100 + at * far % 500}\n")
+    }
+  }
+
+  expect_worst_first(regions_of(survey.parse(lines).network, 2)[each(0, 1)], 1500)
 }

@@ -7,6 +7,10 @@ shared among its measurements by length, which is just what least squares takes 
 import os
 import random
 import subprocess
+import sys
+
+sys.dont_write_bytecode = True
+import districts
 
 random.seed(1)
 
@@ -72,3 +76,22 @@ assert all(heights[name] == best[name] for name in benchmarks)
 climb = "".join(f"level {n} {n + 1} 1000000 1\nlevel 0 {n + 1} -1000000 1000000\n" for n in range(30))
 steep = "benchmark 0 1000000\n" + climb
 assert run(steep, "--threads 3") == run(steep, "--fold-lines")
+
+
+def expect_agreement(survey, options, other_options):
+    """The best heights aren't known here, and one that's near a half may print either way."""
+    (code, _, heights), (other_code, _, others) = run(survey, options), run(survey, other_options)
+    assert (code, other_code) == (0, 0), (options, code, other_code)
+    assert all(abs(height - others[name]) <= 1 for name, height in heights.items()), options
+
+
+# One thread always takes the same steps. With a fixed overshoot, each of these needs 200 million.
+for make in [districts.ring, districts.sections, districts.grid]:
+    expect_agreement(make(random.Random(1)), "", "--threads 1 --limit 80000000")
+
+# Combs with uneven legs are where waves are likeliest to build up between threads.
+for threads in [2, 3, 4]:
+    legs = [(f"0-{y}", f"0-{y + 1}", 300) for y in range(19)]
+    legs += [(f"{x}-{y}", f"{x + 1}-{y}", random.randint(20, 900)) for x in range(30) for y in range(20)]
+    comb = districts.survey(random, ["3-3", "20-15", "30-9"], legs)
+    expect_agreement(comb, f"--threads {threads}", "--fold-lines")
