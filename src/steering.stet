@@ -3,7 +3,6 @@
 // The ledger's 128-bit sums are too slow to redo after every step. So this works on floating-point
 // estimates, and adds up each marker's steps, which are whole picometers, to book them together.
 // Only the ledger is ever mailed or reported.
-import hint
 import ./ledger { Correction, Ledger, Link, row_size }
 import ./network { Picometers, Tolerance }
 import ./pace { Pace, Surroundings, drift_after }
@@ -163,10 +162,7 @@ simd fn Steering.adjust_while_sure(edit self, edit ledger: Ledger, most: Size) -
         for link in ledger.rows[slot] { ledger.rows.prefetch(link.slot) }
         @move(slot, ledger.rows[slot], false)
       }
-      else => {
-        hint.cold_path()
-        @move(slot, ledger.links_of(slot), site is :border)
-      }
+      else => @move(slot, ledger.links_of(slot), site is :border)
     }
 
     if site is :border or @travel >= F64(exact_range) {
