@@ -4,9 +4,10 @@
 - SPEC.md doesn't define an imbalance. Here it's the weighted sum of a marker's misfits, so that the
   heights are those of least squares when all imbalances are zero. A benchmark has none.
 - SPEC.md doesn't say what a run's "limit" is. Here it's the most adjustments that one thread may make.
-- Should `--fold-lines` be the default? The method in SPEC.md reaches the limit on a line of a few
-  thousand markers between benchmarks, and folding mends that. It's off because it leaves the threads
-  only the junctions to adjust, which isn't what SPEC.md describes.
+- Should `--fold-lines` be the default? The method in SPEC.md reaches the limit on a line of 20,000
+  markers between benchmarks, and folding mends that. It's off because it leaves the threads
+  only the junctions to adjust, which isn't what SPEC.md describes. For the same reason no run starts from
+  a direct solution of the equations, though that would be faster still.
 
 ## Rules that must always hold
 1. No correction is lost or counted twice: once the mail is drained, each marker's imbalance is exactly
@@ -19,6 +20,8 @@
 
 ## Other rules
 - The worst marker has the largest imbalance for its total weight. Two that agree to six digits may tie.
+- A step may go far past the height that would balance its marker, so the heights of a run that's
+  stopped at its limit aren't each closer than they were a moment before.
 - A thread at its limit stops adjusting, and the others go on until they're quiet or at theirs. The
   heights are still printed, below NOT SETTLED.
 - `--fold-lines` makes two runs. Each has the full limit and its own `--stats` table.

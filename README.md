@@ -39,7 +39,7 @@ A measurement's weight is the inverse of its length, which is 1000 m if it's lef
 |-|-|-|
 | `--threads N` | one per 250 markers, up to one per core | From 1 to 256 |
 | `--tolerance N` | 10 | The weighted mean misfit that a settled marker may have, in picometers |
-| `--limit N` | 500000000 | The most adjustments that one thread may make, by default 30 to 50 s of work |
+| `--limit N` | 500000000 | The most adjustments that one thread may make, by default 15 to 25 s of work |
 | `--worst N` | 10 | How many measurements to list |
 | `--fold-lines` | | Settles the junctions alone first, and starts from their heights |
 | `--stats` | | Prints each thread's adjustments and mail on standard error |
@@ -50,20 +50,30 @@ markers, 10 pm can leave the middle 0.001 mm off, and a micrometer could leave i
 ## How it works
 A marker's *imbalance* is the weighted sum of its measurements' misfits, kept as an exact integer.
 Each thread owns a region (src/partition.stet). It keeps moving its worst marker, which shifts that
-imbalance to the marker's neighbors (src/region.stet). What's owed to another thread's marker is added
-up in an outbox, and mailed after at most 256 adjustments. A thread waits for mail only when it has
-nothing left to do, and Safra's token finds out when that's true of all of them and no letter is in
-transit (src/worker.stet, src/safra.stet).
+imbalance to the marker's neighbors (src/ledger.stet). What's owed to another thread's marker is added
+up in an outbox, and mailed after at most 64 to 1,024 adjustments, by the size of the region. A thread
+waits for mail only when it has nothing left to do, and Safra's token finds out when that's true of all
+of them and no letter is in transit (src/worker.stet, src/safra.stet).
+
+Two things make that fast. Steps are sized so that they travel through the network as waves, which
+takes 4 to 25 times fewer of them than a fixed overshoot on the first three networks below
+(src/pace.stet). And the worst marker is picked from floating-point estimates, while its whole steps are
+booked in batches (src/steering.stet, src/ranking.stet).
 
 The time depends most on how far apart the benchmarks are. On four cores:
 
-| Network | Markers | Benchmarks | Time |
-|-|-:|-:|-|
-| One dike | 5,000 | 50 | 0.2 s |
-| A grid | 10,000 | 20 | 0.9 s |
-| A grid | 2,500 | 2 | 1.2 s, or 3.7 s on one thread |
-| A grid | 1,000,000 | 50,000 | 9.5 s |
-| A ring dike | 3,000 | 1 | reaches the limit in 33 s, or settles in 5 ms with `--fold-lines` |
+| Network | Markers | Benchmarks | Memory | Time |
+|-|-:|-:|-:|-|
+| A ring dike, leveled out and back | 20,000 | 80 | 9 MB | 0.09 s |
+| A dike of cross sections | 30,000 | 101 | 12 MB | 0.18 s |
+| A grid | 40,000 | 40 | 17 MB | 0.4 to 0.8 s, by where the benchmarks lie |
+| A grid | 2,500 | 2 | 4 MB | 0.07 s, or 0.13 s on one thread |
+| A grid | 1,000,000 | 50,000 | 290 MB | 3.9 s |
+| A ring dike | 3,000 | 1 | 4 MB | 0.9 s, or 5 ms with `--fold-lines` |
+| A ring dike | 20,000 | 1 | 9 MB | reaches the limit in 16 s, or settles in 12 ms with `--fold-lines` |
+
+`python3 test/districts.py FOLDER` writes the first three. These times are with AVX-512, and AVX2 takes
+about a quarter longer.
 
 ## What's proved, checked and tested
 **Proved:** the token's rules never announce quiet while a thread is busy or a letter is in transit,
@@ -76,5 +86,5 @@ program panics. The check itself is proved right, and so is the verdict: a run i
 when every recomputed imbalance is within tolerance (src/verdict.stet).
 
 **Only tested:** that runs end, pass that check and reach the least-squares heights, with mail delayed
-and reordered and on real threads; that the worst marker moves first and corrections are merged; folding
-lines; and reading the survey and printing the results.
+and reordered and on real threads; that the worst marker moves first and corrections are merged; that
+the waves die down; folding lines; and reading the survey and printing the results.
