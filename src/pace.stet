@@ -33,6 +33,8 @@ pub type Pace {
   sweeps_per_step: F64,
   plain_until: F64 = 4.0,  // in sweeps
   alarming_misfit: F64 = 0.0,
+  next_review: F64 = 256.0,  // in sweeps
+  reviewed_level: F64 = F64.infinity(),
 }
 
 // These take one instruction, where `max` and `min` first test for a NaN.
@@ -67,13 +69,20 @@ pub fn Pace.new(marker_count: Size, tolerance: Int) -> Pace {
   }
 }
 
-// The credit can't see all that late mail does, and waves could build up between two threads. So if
-// a misfit is far beyond any that the region has had, steps are plain for a spell, which is longer
-// each time.
+// The credit can't see all that late mail does, so waves between threads could build up, or never
+// die down. If a misfit is far beyond any that the region has had, or the level doesn't halve while
+// the run's age doubles, steps are plain for a spell. The spells grow until one is long enough.
 pub fn Pace.watch(edit self, misfit: F64) {
-  if misfit <= @alarming_misfit { return }
-  @alarming_misfit = 8.0 * misfit
-  @plain_until = max(@plain_until, 4.0 * @sweeps)
+  if misfit > @alarming_misfit {
+    @alarming_misfit = 8.0 * misfit
+    @plain_until = max(@plain_until, 4.0 * @sweeps)
+  }
+
+  if @sweeps >= @next_review {
+    if @level > @reviewed_level / 2.0 { @plain_until = max(@plain_until, 1.25 * @sweeps) }
+    @next_review = 2.0 * @sweeps
+    @reviewed_level = min(@reviewed_level, @level)
+  }
 }
 
 // A marker on a border doesn't overshoot unless it can pay, since its neighbor may be moving to

@@ -64,15 +64,35 @@ test "workers settle when they write faster than their mail is delivered" {
   expect workers.all(one => one.region.is_within_tolerance())
 }
 
-test "workers that always move at the same moment settle too" (sketch: Sketch, threads: Threads) {
-  var workers = workers_for(draw(sketch), threads, 1_000_000)
+fn settles_in_lockstep(network: Network, threads: Size) -> Bool {
+  var workers = workers_for(network, threads, 1_000_000)
   while not workers[0].has_stopped {
     var mail = List<Envelope>()
     for edit one in workers { mail.append(one.take_turn(2)) }
     for envelope in mail { workers[envelope.to].receive(envelope.message) }
   }
 
-  expect workers.all(one => one.region.is_within_tolerance())
+  workers.all(one => one.region.is_within_tolerance())
+}
+
+test "workers that always move at the same moment settle too" (sketch: Sketch, threads: Threads) {
+  expect settles_in_lockstep(draw(sketch), threads)
+}
+
+test "two workers don't keep each other swinging forever" {
+  stops = [(0, 1), (0, 1), (0, 6), (0, 1), (0, 1), (2, 7), (0, 1), (0, 1)].map(((to, weight)) => {
+    Stop { fixed_height: none, is_benchmark: false, leg: Leg { to, rise: 0, weight } }
+  })
+
+  network = draw(Sketch {
+    stops,
+    crossings: [
+      (3, Leg { to: 2, rise: 0, weight: 5 }),
+      (4, Leg { to: 3, rise: -625229, weight: 2 }),
+    ],
+  })
+
+  expect settles_in_lockstep(network, 2)
 }
 
 test "workers that reach their limit still drain their mail" (
