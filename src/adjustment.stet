@@ -4,7 +4,7 @@ import ./network { Imbalance, Network, Picometers, Tolerance }
 import ./partition { Partition }
 import ./region { Region }
 import ./threads { ThreadCount }
-import ./verdict { Books, Verdict, benchmarks_are_kept, is_balanced, judge }
+import ./verdict { Books, Verdict, benchmarks_are_kept, is_balanced, judge, unbalanced_count }
 import ./worker { Finished, Tally, Worker }
 
 // `limit` is the most adjustments that one thread may make.
@@ -40,6 +40,11 @@ pub fn run(network: Network, take start: List<Picometers>, settings: Settings) -
   claim benchmarks_are_kept(network, result.heights)
   claim (result.verdict is :settled) == every at in 0..network.markers.size {
     is_balanced(network, result.heights, settings.tolerance, at)
+  }
+
+  claim if result.verdict is :unsettled(count) {
+    count == unbalanced_count(network, result.heights, settings.tolerance)
+      and any tally in result.tallies { tally.adjustments >= settings.limit }
   }
 
   workers = run_threads(network, start, settings)

@@ -51,6 +51,15 @@ test "a run that reaches its limit says so" with scenarios {
   })
 }
 
+test "a run at its limit counts every marker that's out of tolerance, and no other" with scenarios {
+  // Two spurs in three get two different rises, and one step isn't enough to settle such a spur.
+  spurs = List.filled_by(450, at => "level a {at} 0\nlevel a {at} {at % 3 - 1}\n")
+  with_tool(() => {
+    expect run_command("--limit 20", input: "benchmark a 0\n" + spurs.join("")).stdout.lines()[0]
+      == "NOT SETTLED: a thread reached the limit of 20 adjustments, with 300 markers out of tolerance."
+  })
+}
+
 test "the example's misread crossing fits worst" with scenarios {
   with_tool(() => {
     expect run_command("polder.txt --worst 1").stdout.contains("10  D2    D4")

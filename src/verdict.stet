@@ -21,6 +21,10 @@ pub spec fn is_balanced(network: Network, heights: [Picometers], tolerance: Int,
     or -allowed <= imbalance_at(network.measurements, heights, at) <= allowed
 }
 
+pub spec fn unbalanced_count(network: Network, heights: [Picometers], tolerance: Int) -> Int {
+  range_list(0, network.markers.size).count(at => not is_balanced(network, heights, tolerance, at))
+}
+
 pub spec fn are_right(network: Network, books: Books) -> Bool {
   books.letters_in_transit == 0
     and benchmarks_are_kept(network, books.heights)
@@ -43,6 +47,10 @@ pub fn judge(network: Network, books: Books, tolerance: Tolerance) -> Verdict {
       == every at in 0..network.markers.size { is_balanced(network, books.heights, tolerance, at) }
   }
 
+  claim if succeeds and result is :unsettled(count) {
+    count == unbalanced_count(network, books.heights, tolerance)
+  }
+
   if books.letters_in_transit != 0 { fail Fault.mail_in_transit }
   for at, marker in network.markers {
     if marker.fixed_height is some(fixed) and books.heights[at] != fixed {
@@ -57,6 +65,8 @@ pub fn judge(network: Network, books: Books, tolerance: Tolerance) -> Verdict {
   for at, imbalance in books.imbalances {
     invariant (unsettled == 0)
       == every done in 0..at { is_balanced(network, books.heights, tolerance, done) }
+    invariant unsettled
+      == range_list(0, at).count(done => not is_balanced(network, books.heights, tolerance, done))
 
     if imbalance.abs() > i128(tolerance) * weights[at] { unsettled += 1 }
   }
