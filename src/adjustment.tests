@@ -1,6 +1,6 @@
 import ./least_squares { best_heights }
 import ./plain
-import ./samples { Sketch, Threads, draw, triangle }
+import ./samples { District, Sketch, Threads, draw, lay_out, triangle }
 import ./survey
 
 const polder: Str = embed "../examples/polder.txt"
@@ -24,6 +24,23 @@ test "a run settles within a nanometer of least squares" (sketch: Sketch, count:
   outcome = run(network, network.carried_heights(), settings)
   expect outcome.verdict == :settled
   for at, best in best_heights(network) { expect (F64(outcome.heights[at]) - best).abs() <= 1000.0 }
+}
+
+// Lengths that differ widely can take more than any limit, so those are left to test/full_size.py.
+test "a district settles within ten nanometers of least squares" (
+  district: District,
+  count: Threads,
+) {
+  network =
+    lay_out(District { ..district, lengths: :alike, extra_markers: district.extra_markers % 32 })
+  settings = Settings { threads: count, tolerance: 1, limit: 10_000_000 }
+  outcome = run(network, network.carried_heights(), settings)
+  expect outcome.verdict == :settled
+
+  model_rounding = F64(district.errors.largest) * 1e-12
+  for at, best in best_heights(network) {
+    expect (F64(outcome.heights[at]) - best).abs() <= 10_000.0 + model_rounding
+  }
 }
 
 test "a run that may do nothing keeps its heights, and isn't settled" {

@@ -1,6 +1,6 @@
 import ./network { Measurement, Network }
 import ./partition { Partition }
-import ./samples { Sketch, Threads, draw, triangle }
+import ./samples { District, Sketch, Threads, draw, lay_out, triangle }
 import ./survey
 
 type Action = adjust(u8) | send(u8) | deliver(u8)
@@ -25,17 +25,11 @@ fn steepened(network: Network, steepness: u8) -> Network {
   }))
 }
 
-test "once mail is drained, each imbalance is what the measurements give" (
-  sketch: Sketch,
-  threads: Threads,
-  actions: List<Action>,
-  steepness: u8,
-) {
-  network = steepened(draw(sketch), each(0, steepness))
+fn expect_exact_books(network: Network, threads: Size, actions: [Action], turn_length: Size) {
   var regions = regions_of(network, threads), mail = List<Letter>()
   for action in actions {
     match action {
-      :adjust(choice) => _ = regions[choice % regions.size].adjust(1)
+      :adjust(choice) => _ = regions[choice % regions.size].adjust(turn_length)
       :send(choice) => mail.append(regions[choice % regions.size].take_letters())
       :deliver(choice) => if not mail.is_empty() {
         letter = mail.remove(choice % mail.size)
@@ -54,8 +48,29 @@ test "once mail is drained, each imbalance is what the measurements give" (
   expect members.all(member => member.imbalance == imbalances[member.marker])
 }
 
-test "corrections for the same marker are merged" (sketch: Sketch, threads: Threads) {
-  var regions = regions_of(draw(sketch), threads)
+test "once mail is drained, each imbalance is what the measurements give" (
+  sketch: Sketch,
+  threads: Threads,
+  actions: List<Action>,
+  steepness: u8,
+) {
+  expect_exact_books(steepened(draw(sketch), each(0, steepness)), threads, actions, 1)
+}
+
+test "a district's books are exact too, after turns of a real length" (
+  district: District,
+  threads: Threads,
+  actions: List<Action>,
+) {
+  expect_exact_books(lay_out(district), threads, actions, 256)
+}
+
+test "corrections for the same marker are merged" (
+  sketch: Sketch,
+  district: District,
+  threads: Threads,
+) {
+  var regions = regions_of(draw(sketch), threads) + regions_of(lay_out(district), threads)
   for edit region in regions {
     _ = region.adjust(50)
     letters = region.take_letters()

@@ -1,5 +1,6 @@
 // Networks for the other modules' tests.
-import ./network { Marker, Measurement, Network, Reading }
+import random { Rng }
+import ./network { Marker, Measurement, Network, Reading, weight_of_one_kilometer }
 
 pub type Threads = Int where 1 <= it <= 5
 type Place = Int where 0 <= it < 12
@@ -33,6 +34,60 @@ pub fn draw(sketch: Sketch) -> Network {
 
 fn measure(from: Size, to: Size, leg: Leg) -> Measurement {
   Measurement { from: u32(from), to: u32(to), rise: leg.rise, weight: leg.weight }
+}
+
+pub type Shape = ring | mesh | tangle
+
+// `alike` is 100 to 1,000 m. The others run from 1 to 1,000,000 m, or have just those two.
+pub type Lengths = alike | mixed | extreme
+
+// The most that a measurement is off by, in picometers.
+pub table Errors | largest: Int {
+  slight         | 1000
+  usual          | 1_000_000_000
+  gross          | 1_000_000_000_000_000_000
+}
+
+// A recipe for a network of 130 to 385 markers, so that a region spans blocks of its ranking.
+pub data District { shape: Shape, lengths: Lengths, errors: Errors, extra_markers: u8, seed: u64 }
+
+pub fn lay_out(district: District) -> Network {
+  var rng = random.new(district.seed)
+  count = 130 + Int(district.extra_markers)
+  markers =
+    List.filled_by(count, at => Marker { fixed_height: if at % 23 == 0 { at } else { none } })
+  measurements = legs_of(district.shape, count, edit rng).map(((from, to)) => Measurement {
+    from: u32(from),
+    to: u32(to),
+    rise: rng.between(-district.errors.largest, district.errors.largest),
+    weight: 1000 * weight_of_one_kilometer / any_length(district.lengths, edit rng),
+  })
+
+  Network.new(markers, measurements)
+}
+
+// Every shape has a line through all of its markers, and some legs that are leveled back again.
+fn legs_of(shape: Shape, count: Size, edit rng: Rng) -> List<(Int, Int)> {
+  var legs = List.filled_by(count, at => (at, (at + 1) % count))
+  for at in 12..count {
+    match shape {
+      :ring => {}
+      :mesh => legs.push((at, at - 12))
+      :tangle => if rng.chance(0.5) { legs.push((at, rng.below(1 + rng.below(at)))) }
+    }
+
+    if rng.chance(0.1) { legs.push((at, at - 1)) }
+  }
+
+  legs
+}
+
+fn any_length(lengths: Lengths, edit rng: Rng) -> Int {
+  match lengths {
+    :alike => rng.between(100, 1000)
+    :mixed => rng.between(1, 10.pow(rng.between(0, 6)))
+    :extreme => if rng.chance(0.5) { 1 } else { 1_000_000 }
+  }
 }
 
 // A loop that fails to close by 300. Its best heights are 1,000, 1,900 and 3,800.

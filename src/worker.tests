@@ -2,7 +2,7 @@ import random
 import ./ledger { Ledger }
 import ./network { Network }
 import ./partition { Partition }
-import ./samples { Leg, Sketch, Stop, Threads, draw }
+import ./samples { District, Leg, Sketch, Stop, Threads, draw, lay_out }
 
 // A thread empties its mailbox before each turn. Here one letter may be delivered at a time and be
 // answered by several, so without a bound the mail would multiply for millions of turns.
@@ -10,7 +10,7 @@ const largest_backlog = 100
 
 // Gives turns and delivers mail in a random order, so that the token can overtake a letter. Some
 // seeds starve the workers, and others the mail. An idle worker only gets a turn after a delivery.
-fn run_in_any_order(edit workers: [Worker], seed: u64) {
+fn run_in_any_order(edit workers: [Worker], seed: u64, longest_turn: Size = 4) {
   var rng = random.new(seed), mail = List<Envelope>(), is_awake = List.filled(workers.size, true)
   delivery_odds = 1 + rng.below(9)
   while not workers.all(one => one.has_stopped) {
@@ -24,7 +24,7 @@ fn run_in_any_order(edit workers: [Worker], seed: u64) {
 
     at = rng.below(workers.size)
     if not is_awake[at] { continue }
-    sent = workers[at].take_turn(1 + rng.below(4))
+    sent = workers[at].take_turn(1 + rng.below(longest_turn))
     is_awake[at] = not workers[at].is_idle()
     mail.extend(sent)
     if sent.any(envelope => envelope.message is :stop) {
@@ -95,20 +95,35 @@ test "two workers don't keep each other swinging forever" {
   expect settles_in_lockstep(network, 2)
 }
 
-test "workers that reach their limit still drain their mail" (
-  sketch: Sketch,
-  threads: Threads,
-  seed: u64,
-  limit: u8,
-) {
-  network = draw(sketch)
+fn expect_drained(network: Network, threads: Size, seed: u64, limit: Size, longest_turn: Size) {
   var workers = workers_for(network, threads, limit)
-  run_in_any_order(edit workers, seed)
+  run_in_any_order(edit workers, seed, longest_turn)
   expect workers.all(one => one.tally.adjustments <= limit)
+  for one in workers {
+    if one.tally.adjustments == limit { continue }
+    expect one.finish().members.all(member => member.imbalance.abs() <= member.weight)
+  }
 
   members = workers.flat_map(one => one.finish().members)
   var heights = network.carried_heights()
   for member in members { heights[member.marker] = member.height }
   imbalances = network.imbalances(heights)
   expect members.all(member => member.imbalance == imbalances[member.marker])
+}
+
+test "workers that reach their limit still drain their mail" (
+  sketch: Sketch,
+  threads: Threads,
+  seed: u64,
+  limit: u8,
+) {
+  expect_drained(draw(sketch), threads, seed, limit, 4)
+}
+
+test "a district's workers drain their mail, and only stop short at their limit" (
+  district: District,
+  threads: Threads,
+  seed: u64,
+) {
+  expect_drained(lay_out(district), threads, seed, 10_000, 1024)
 }

@@ -15,7 +15,7 @@ import districts
 random.seed(1)
 
 
-def polders(side, markers_per_line, benchmark_count):
+def polders(side, markers_per_line, benchmark_count, lengths=(100, 200, 300, 400)):
     """Returns the survey of a grid of dikes, its benchmarks, and its heights in units of 0.01 mm."""
     heights, lines = {}, []
     errors = {(x, y): random.randint(-9, 9) for x in range(side) for y in range(side)}
@@ -25,9 +25,9 @@ def polders(side, markers_per_line, benchmark_count):
         for name in names:
             heights.setdefault(name, random.randint(-600_000, 900_000))
         for a, b in zip(names, names[1:]):
-            hectometers = random.randint(1, 4)
-            rise = heights[b] - heights[a] + error * hectometers
-            lines.append(f"level {a} {b} {rise / 1e5:.5f} {hectometers * 100}")
+            meters = random.choice(lengths)
+            rise = heights[b] - heights[a] + error * meters / 100
+            lines.append(f"level {a} {b} {rise / 1e5:.7f} {meters}")
 
     for i in range(side):
         for j in range(side + 1):
@@ -95,3 +95,8 @@ for threads in [2, 3, 4]:
     legs += [(f"{x}-{y}", f"{x + 1}-{y}", random.randint(20, 900)) for x in range(30) for y in range(20)]
     comb = districts.survey(random, ["3-3", "20-15", "30-9"], legs)
     expect_agreement(comb, f"--threads {threads}", "--fold-lines")
+
+# A short leg between long ones magnifies both the tolerance and the work, by the ratio of lengths.
+uneven = polders(side=5, markers_per_line=3, benchmark_count=40, lengths=[10**n for n in range(7)])
+for options in ["--threads 1", "--threads 3", "--fold-lines"]:
+    expect_settled(uneven, f"--tolerance 1 --limit 5000000000 {options}")
