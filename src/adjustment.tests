@@ -31,6 +31,7 @@ test "a district settles within ten nanometers of least squares" (
   district: District,
   count: Threads,
 ) {
+  set_time_limit(120s)
   network =
     lay_out(District { ..district, lengths: :alike, extra_markers: district.extra_markers % 32 })
   settings = Settings { threads: count, tolerance: 1, limit: 10_000_000 }

@@ -1,6 +1,6 @@
 import ./network { Measurement, Network }
 import ./partition { Partition }
-import ./samples { District, Sketch, Threads, draw, lay_out, triangle }
+import ./samples { District, Sketch, Threads, draw, lay_out, steepened, triangle }
 import ./survey
 
 type Action = adjust(u8) | send(u8) | deliver(u8)
@@ -15,15 +15,6 @@ fn regions_of(network: Network, count: Size) -> List<Region> {
 
 // Closes a copy, so that looking doesn't book the region's own steps.
 fn Region.members(self) -> List<Member> { (copy self).close() }
-
-// Multiplies the rises by up to 2^48, which makes steps that neither an Int nor an F64 can add up.
-fn steepened(network: Network, steepness: u8) -> Network {
-  factor = i128(3.pow(steepness % 31))
-  Network.new(network.markers, network.measurements.map(one => Measurement {
-    ..one,
-    rise: one.rise * factor,
-  }))
-}
 
 fn expect_exact_books(network: Network, threads: Size, actions: [Action], turn_length: Size) {
   var regions = regions_of(network, threads), mail = List<Letter>()
@@ -83,24 +74,60 @@ test "corrections for the same marker are merged" (
 
 fn Member.mean_misfit(self) -> F64 { F64(@imbalance.abs()) / F64(@weight) }
 
-fn expect_worst_first(take region: Region, steps: Size) {
-  for _ in 0..steps {
-    before = region.members()
+// Makes up to `most` adjustments singly, and judges each by the exact books. Returns how many.
+fn adjust_singly(edit region: Region, most: Size) -> Size {
+  var before = region.members()
+  for done in 0..most {
     has_moved = region.adjust(1) == 1
-    after = region.members()
     expect has_moved == before.any(member => member.imbalance.abs() > member.weight)
-    if not has_moved { break }
-    for slot, member in before {
-      if member.height == after[slot].height { continue }
+    if not has_moved { return done }
 
-      // Scores have 32 bits, so markers that agree to six digits count as tied.
-      expect before.all(other => other.mean_misfit() <= member.mean_misfit() * 1.000001)
-    }
+    after = region.members()
+    moved = List.filled_by(after.size, at => at).filter(at => before[at].height != after[at].height)
+    expect moved.size == 1
+
+    // Scores have 32 bits, so markers that agree to six digits count as tied.
+    tied = before[moved[0]].mean_misfit() * 1.000001
+    expect before.all(other => other.mean_misfit() <= tied)
+    before = after
   }
+
+  most
+}
+
+// A turn picks its markers in a loop of its own, and has to end where single adjustments do.
+fn expect_worst_first(edit region: Region, turn_length: Size) {
+  var twin = copy region
+  expected = adjust_singly(edit twin, turn_length)
+  expect region.adjust(turn_length) == expected
+  expect region.members() == twin.members()
 }
 
 test "only the worst marker moves" (sketch: Sketch, steepness: u8) {
-  expect_worst_first(regions_of(steepened(draw(sketch), each(0, steepness)), 1)[0], 400)
+  var regions = regions_of(steepened(draw(sketch), each(0, steepness)), 1)
+  expect_worst_first(edit regions[0], 1024)
+}
+
+test "a turn whose misfits shrink by many digits doesn't steer by rounding errors" {
+  blunder =
+    "benchmark a 0\nlevel a b 0 300\nlevel b c 0 70\nlevel c a {each(1, 10, 100, 1000)} 1100"
+  var regions = regions_of(survey.parse(blunder).network, 1)
+  expect_worst_first(edit regions[0], 2000)
+  expect regions[0].is_within_tolerance()
+}
+
+test "only the worst marker of a district moves, from turn to turn as mail comes in" (
+  district: District,
+  threads: Threads,
+) {
+  var regions = regions_of(lay_out(district), threads)
+  for turn_length in [64, 1024, 64] {
+    for at in 0..regions.size {
+      expect_worst_first(edit regions[at], turn_length)
+      letters = regions[at].take_letters()
+      for letter in letters { regions[letter.to].receive(letter.corrections) }
+    }
+  }
 }
 
 test "a loop's misclosure is spread evenly" {
@@ -140,5 +167,6 @@ test "the worst marker moves first in a mesh of several blocks, with its border 
     }
   }
 
-  expect_worst_first(regions_of(survey.parse(lines).network, 2)[each(0, 1)], 1500)
+  var regions = regions_of(survey.parse(lines).network, 2)
+  expect_worst_first(edit regions[each(0, 1)], 1500)
 }

@@ -36,6 +36,15 @@ fn measure(from: Size, to: Size, leg: Leg) -> Measurement {
   Measurement { from: u32(from), to: u32(to), rise: leg.rise, weight: leg.weight }
 }
 
+// Multiplies the rises by up to 2^48, which makes steps that neither an Int nor an F64 can add up.
+pub fn steepened(network: Network, steepness: u8) -> Network {
+  factor = i128(3.pow(steepness % 31))
+  Network.new(network.markers, network.measurements.map(one => Measurement {
+    ..one,
+    rise: one.rise * factor,
+  }))
+}
+
 pub type Shape = ring | mesh | tangle
 
 // `alike` is 100 to 1,000 m. The others run from 1 to 1,000,000 m, or have just those two.
