@@ -1,4 +1,5 @@
 // A leveling network, and what its measurements say about a set of heights.
+part network_proof
 
 // Heights are far finer than any instrument reads, because what's left of each imbalance adds up
 // along a line of markers, by the square of their number.
@@ -31,6 +32,7 @@ pub type Network {
   by_marker: List<u32>,  // the indexes of the first marker's measurements, then the second's, ...
   starts: List<u32>,     // where each marker's begin in that list, and where the last one's end
 }
+  claim is_index(@by_marker, @starts, @markers.size, @measurements)
 
 // No chain of measurements leads from this marker to a benchmark, so it has no height.
 pub data Unanchored { marker: Size }
@@ -70,20 +72,53 @@ pub spec fn weight_at(measurements: [Measurement], marker: Int) -> Int {
   measurements.sum(one => if marker == one.from or marker == one.to { one.weight } else { 0 })
 }
 
+// Lists the measurements that begin or end at a marker.
+pub spec fn naming(measurements: [Measurement], marker: Int) -> [Measurement] {
+  measurements.filter(one => marker == one.from or marker == one.to)
+}
+
+// Says that `indexes` are the places of the `chosen` measurements among `all`.
+pub spec fn picks(indexes: [u32], all: [Measurement], chosen: [Measurement]) -> Bool {
+  indexes.size == chosen.size
+    and every at, index in indexes { index < all.size and all[index] == chosen[at] }
+}
+
 pub fn Network.new(take markers: List<Marker>, take measurements: List<Measurement>) -> Network {
+  claim result.markers == markers and result.measurements == measurements
+
   var starts = List.filled(markers.size + 1, u32(0))
-  for one in measurements {
+  for index, one in measurements {
+    invariant every marker, count in starts { count == naming(measurements[..index], marker).size }
+
     starts[one.from] += 1
     starts[one.to] += 1
   }
 
   // Each marker's stretch is filled from its end, which leaves its cursor at its start.
-  for at in 1..starts.size { starts[at] += starts[at - 1] }
+  for at in 1..starts.size {
+    invariant every marker in 0..at { starts[marker] == stretch_start(measurements, marker + 1) }
+    invariant every marker in at..starts.size {
+      starts[marker] == naming(measurements, marker).size
+    }
+
+    starts[at] += starts[at - 1]
+  }
+
   var by_marker = List.filled(2 * measurements.size, u32(0))
   for index, one in reverse measurements {
-    for end in [one.from, one.to] {
-      starts[end] -= 1
-      by_marker[starts[end]] = u32(index)
+    invariant every marker, cursor in starts {
+      is_filled(by_marker, cursor, measurements, marker, index)
+    }
+
+    spec (was, cursors) = (by_marker, starts)
+    starts[one.from] -= 1
+    by_marker[starts[one.from]] = u32(index)
+    starts[one.to] -= 1
+    by_marker[starts[one.to]] = u32(index)
+    prove every marker, cursor in starts {
+      is_filled(by_marker, cursor, measurements, marker, index)
+    } by {
+      one_more_is_filled(was, by_marker, cursors, measurements, marker, index)
     }
   }
 
@@ -92,6 +127,8 @@ pub fn Network.new(take markers: List<Marker>, take measurements: List<Measureme
 
 // Returns the indexes of the measurements that begin or end at a marker, in order.
 pub inline fn Network.measurements_at(self, marker: Size) -> [u32] {
+  claim picks(result, @measurements, naming(@measurements, marker))
+
   @by_marker[@starts[marker]..@starts[marker + 1]]
 }
 
