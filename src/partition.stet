@@ -6,7 +6,35 @@ import ./ranking { block_size }
 pub data Address { region: u16, slot: u32 }
 
 // A benchmark has no address and is in no region, so no thread can move it.
-pub data Partition { members: List<List<u32>>, addresses: List<Address?> }
+pub type Partition { pub readonly members: List<List<u32>>, pub readonly addresses: List<Address?> }
+  claim @members.size >= 1
+  claim every region, markers in @members { are_addressed(markers, region, @addresses) }
+  claim lead_to_members(@addresses, @members)
+
+spec fn are_addressed(markers: [u32], region: Int, addresses: [Address?]) -> Bool {
+  every slot, marker in markers {
+    marker < addresses.size
+      and addresses[marker] is some(at)
+      and at.region == region
+      and at.slot == slot
+  }
+}
+
+spec fn lead_to_members(addresses: [Address?], members: [List<u32>]) -> Bool {
+  every marker, address in addresses {
+    if address is some(at) {
+      at.region < members.size
+        and at.slot < members[at.region].size
+        and members[at.region][at.slot] == marker
+    }
+  }
+}
+
+pub spec fn Partition.divides(self, network: Network) -> Bool {
+  @addresses.size == network.markers.size and every at, marker in network.markers {
+    (@addresses[at] is not none) == (marker.fixed_height is none)
+  }
+}
 
 // Adds the markers that can be reached from `start` by way of open ones, nearest first, until
 // `found` has `most`. Each is closed as it's added.
@@ -62,17 +90,39 @@ fn in_patches(markers: [u32], network: Network) -> List<u32> {
 // Makes `wanted` regions of about the same size, or fewer if there aren't enough free markers.
 // There's always at least one.
 pub fn Partition.new(network: Network, wanted: Size) -> Partition {
+  claim result.divides(network)
+
   order = end_to_end(network)
   count = max(1, min(wanted, order.size))
   members = List.filled_by(count, region => {
     in_patches(order[order.size * region / count..order.size * (region + 1) / count], network)
   })
 
+  Partition.checked(network, members) else panic("the search lists each free marker once")
+}
+
+// Returns none unless the regions have each free marker once, and no benchmark.
+fn Partition.checked(network: Network, take members: List<List<u32>>) -> Partition? {
+  require members.size >= 1
+  claim if result is some(partition) { partition.divides(network) }
+
   var addresses = List<Address?>.filled(network.markers.size, none)
   for region, markers in members {
+    invariant every done in 0..region { are_addressed(members[done], done, addresses) }
+    invariant lead_to_members(addresses, members)
+
     for slot, marker in markers {
+      invariant every done in 0..region { are_addressed(members[done], done, addresses) }
+      invariant are_addressed(markers[..slot], region, addresses)
+      invariant lead_to_members(addresses, members)
+
+      if addresses[marker] is not none { return none }
       addresses[marker] = Address { region: u16(region), slot: u32(slot) }
     }
+  }
+
+  for at, marker in network.markers {
+    if marker.is_free() == (addresses[at] is none) { return none }
   }
 
   Partition { members, addresses }
