@@ -56,20 +56,28 @@ pub fn Measurement.misfit(self, heights: [Picometers]) -> Picometers {
 // Defines a free marker's imbalance. Each of its measurements implies a height for it, and this is
 // the weighted sum of how far those are above the height that it has.
 pub spec fn imbalance_at(measurements: [Measurement], heights: [Picometers], marker: Int) -> Int {
-  measurements.sum(one => {
-    (from, to) = (heights.get(one.from) else 0, heights.get(one.to) else 0)
-    if marker == one.to {
-      (from + one.rise - to) * one.weight
-    } else if marker == one.from {
-      (to - one.rise - from) * one.weight
-    } else {
-      0
-    }
-  })
+  measurements.sum(one => pull_of(one, heights, marker))
+}
+
+pub spec fn pull_of(one: Measurement, heights: [Picometers], marker: Int) -> Int {
+  (from, to) = (heights.get(one.from) else 0, heights.get(one.to) else 0)
+  if marker == one.to {
+    (from + one.rise - to) * one.weight
+  } else if marker == one.from {
+    (to - one.rise - from) * one.weight
+  } else {
+    0
+  }
 }
 
 pub spec fn weight_at(measurements: [Measurement], marker: Int) -> Int {
   measurements.sum(one => if marker == one.from or marker == one.to { one.weight } else { 0 })
+}
+
+pub spec fn weight_between(measurements: [Measurement], a: Int, b: Int) -> Int {
+  measurements.sum(one => {
+    if (a == one.from and b == one.to) or (b == one.from and a == one.to) { one.weight } else { 0 }
+  })
 }
 
 // Lists the measurements that begin or end at a marker.
