@@ -3,9 +3,14 @@ import ./ledger { Correction, Ledger, Letter, Member }
 import ./network { Tolerance }
 import ./steering { Steering }
 
-pub type Region { ledger: Ledger, steering: Steering }
+pub type Region { pub readonly ledger: Ledger, steering: Steering }
+  claim @steering.withholds_no_mail(@ledger)
 
 pub fn Region.new(take ledger: Ledger, tolerance: Tolerance) -> Region {
+  claim result.ledger.charter == ledger.charter
+  claim result.ledger.sent == ledger.sent and result.ledger.received == ledger.received
+  claim if ledger.owes_nothing() { result.ledger.owes_nothing() }
+
   steering = Steering.new(edit ledger, tolerance)
   Region { ledger, steering }
 }
@@ -18,6 +23,9 @@ pub fn Region.is_within_tolerance(self) -> Bool { @steering.is_within_tolerance 
 pub fn Region.adjust(edit self, most: Size) -> Size { @steering.adjust(edit @ledger, most) }
 
 pub fn Region.receive(edit self, take corrections: List<Correction>) {
+  claim @ledger.received == old @ledger.received + corrections
+  claim if (old @ledger).owes_nothing() { @ledger.owes_nothing() }
+
   for correction in corrections { @ledger.receive(correction) }
   @steering.notice(edit @ledger, corrections)
   @ledger.recycle(corrections)

@@ -39,13 +39,33 @@ pub type Steering {
   pub readonly is_within_tolerance: Bool = false,
 }
 
+// Only steps that owe nothing to another region are ever left unbooked.
+pub spec fn Steering.withholds_no_mail(self, ledger: Ledger) -> Bool {
+  @estimates.size == ledger.members.size and every slot, estimate in @estimates {
+    if estimate.site is :border { estimate.unbooked == 0.0 } else { ledger.is_inland(slot) }
+  }
+}
+
+spec fn Estimate.unbooked_steps(self) -> Int {
+  if @unbooked == 0.0 { 0 } else { exactly(@unbooked) }
+}
+
+pub spec fn Steering.is_booked(self) -> Bool {
+  every estimate in @estimates { estimate.unbooked == 0.0 }
+}
+
 fn site_of(ledger: Ledger, slot: u32) -> Site {
+  claim (result is not :border) == ledger.is_inland(slot)
+
   links = ledger.links_of(slot)
   if links.any(link => link.slot >= ledger.members.size) { return :border }
   if links.size > row_size { :hub } else if links[2].weight > 0 { :mesh } else { :line }
 }
 
 pub fn Steering.new(edit ledger: Ledger, tolerance: Tolerance) -> Steering {
+  claim result.withholds_no_mail(ledger)
+  claim if (old ledger).owes_nothing() { ledger.owes_nothing() }
+
   count = ledger.members.size
   estimates = List.filled_by(count, slot => Estimate {
     inverse_weight: 1.0 / F64(ledger.members[slot].weight),
@@ -75,7 +95,24 @@ fn exactly(whole: F64) -> Picometers {
 }
 
 pub fn Steering.book_steps(edit self, edit ledger: Ledger) {
+  proved require @withholds_no_mail(ledger)
+  claim @withholds_no_mail(ledger)
+  claim if (old ledger).owes_nothing() { ledger.owes_nothing() }
+  claim @is_booked()
+  claim every slot, estimate in old @estimates {
+    ledger.members[slot].height == (old ledger).members[slot].height + estimate.unbooked_steps()
+  }
+
   for slot, edit estimate in @estimates {
+    invariant every at in 0..slot {
+      ledger.members[at].height
+        == (old ledger).members[at].height + (old @estimates)[at].unbooked_steps()
+    }
+
+    invariant every at in slot..ledger.members.size {
+      ledger.members[at].height == (old ledger).members[at].height
+    }
+
     if estimate.unbooked == 0.0 { continue }
     ledger.raise(u32(slot), exactly(replace(edit estimate.unbooked, 0.0)))
   }
@@ -83,6 +120,10 @@ pub fn Steering.book_steps(edit self, edit ledger: Ledger) {
 
 // Rids the estimates of their rounding errors.
 fn Steering.refresh(edit self, edit ledger: Ledger) {
+  proved require @withholds_no_mail(ledger)
+  claim @withholds_no_mail(ledger)
+  claim if (old ledger).owes_nothing() { ledger.owes_nothing() }
+
   @book_steps(edit ledger)
   @travel = 0.0
   for slot, member in ledger.members {
@@ -106,6 +147,10 @@ fn Steering.is_exactly_within_tolerance(self, ledger: Ledger, slot: u32) -> Bool
 
 // Makes `worst` the entry of the marker to adjust next, or finds that all are within tolerance.
 fn Steering.find_worst(edit self, edit ledger: Ledger) {
+  proved require @withholds_no_mail(ledger)
+  claim @withholds_no_mail(ledger)
+  claim if (old ledger).owes_nothing() { ledger.owes_nothing() }
+
   tolerance = F64(@tolerance)
   loop {
     @worst = @ranking.highest(@worst)
@@ -125,6 +170,10 @@ fn Steering.find_worst(edit self, edit ledger: Ledger) {
 
 // Takes account of corrections that the ledger has just received.
 pub fn Steering.notice(edit self, edit ledger: Ledger, corrections: [Correction]) {
+  proved require @withholds_no_mail(ledger)
+  claim @withholds_no_mail(ledger)
+  claim if (old ledger).owes_nothing() { ledger.owes_nothing() }
+
   for correction in corrections {
     edit estimate = @estimates[correction.slot]
     change = F64(correction.amount) * estimate.inverse_weight
@@ -140,6 +189,13 @@ pub fn Steering.notice(edit self, edit ledger: Ledger, corrections: [Correction]
 // Adjusts the marker with the largest mean misfit, `most` times or until all are within tolerance.
 // Returns how many adjustments it made.
 pub fn Steering.adjust(edit self, edit ledger: Ledger, most: Size) -> Size {
+  proved require @withholds_no_mail(ledger)
+  claim @withholds_no_mail(ledger)
+  claim result == most or (result < most and @is_within_tolerance)
+  claim if most == 0 or old @is_within_tolerance {
+    result == 0 and identical(self, old self) and identical(ledger, old ledger)
+  }
+
   var done: Size = 0
   while done < most and not @is_within_tolerance {
     done += @adjust_while_sure(edit ledger, most - done)
@@ -151,6 +207,10 @@ pub fn Steering.adjust(edit self, edit ledger: Ledger, most: Size) -> Size {
 
 // Makes at least one adjustment, and stops early if the next one has to be left to `find_worst`.
 simd fn Steering.adjust_while_sure(edit self, edit ledger: Ledger, most: Size) -> Size {
+  proved require @withholds_no_mail(ledger)
+  claim @withholds_no_mail(ledger)
+  claim result <= most
+
   surely_too_large = F64(@tolerance) * doubt
   for done in 1..=most {
     slot = item_of(@worst)
