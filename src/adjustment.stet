@@ -1,11 +1,14 @@
 // A whole run: divide the network, let the threads work, and judge where they stopped.
-import ./ledger { Ledger }
-import ./network { Imbalance, Network, Picometers, Tolerance }
-import ./partition { Partition }
+part team, team_books
+
+import ./imbalance_laws { same_moves_shift_alike }
+import ./ledger { Charter, Ledger, Member }
+import ./network { Imbalance, Network, Picometers, Tolerance, imbalance_at }
+import ./partition { Address, Partition }
 import ./region { Region }
 import ./threads { ThreadCount }
 import ./verdict { Books, Verdict, benchmarks_are_kept, is_balanced, judge, unbalanced_count }
-import ./worker { Finished, Tally, Worker }
+import ./worker { Envelope, Finished, Tally, Worker, carried_to }
 
 // `limit` is the most adjustments that one thread may make.
 pub data Settings { threads: ThreadCount, tolerance: Tolerance, limit: Size }
@@ -26,13 +29,21 @@ fn gather_books(take heights: List<Picometers>, take workers: List<Finished>) ->
   Books { heights, imbalances, letters_in_transit }
 }
 
+// Makes the worker of one region.
+fn hire(
+  network: Network,
+  partition: Partition,
+  start: [Picometers],
+  settings: Settings,
+  number: Size,
+) -> Worker {
+  region = Region.new(Ledger.new(network, partition, number, start), settings.tolerance)
+  Worker.new(region, number, partition.members.size, settings.limit)
+}
+
 fn run_threads(network: Network, start: [Picometers], settings: Settings) -> List<Finished> {
   partition = Partition.new(network, settings.threads)
-  count = partition.members.size
-  threads.run(count, thread => {
-    region = Region.new(Ledger.new(network, partition, thread, start), settings.tolerance)
-    Worker.new(region, thread, count, settings.limit)
-  })
+  threads.run(partition.members.size, thread => hire(network, partition, start, settings, thread))
 }
 
 // Adjusts the network from the heights in `start`, which has each benchmark at its fixed height.

@@ -27,3 +27,18 @@ pub proof fn raising_shifts_imbalance(
   claim imbalance_at(all, heights.with_item_at(raised, height), marker)
     == imbalance_at(all, heights, marker) + (height - heights[raised]) * share
 }
+
+// What some moves do to an imbalance doesn't depend on where the markers were.
+pub proof fn same_moves_shift_alike(
+  all: [Measurement],
+  a: [Picometers],
+  moved_a: [Picometers],
+  b: [Picometers],
+  moved_b: [Picometers],
+  marker: Int,
+) {
+  require moved_a.size == a.size, b.size == a.size, moved_b.size == a.size
+  require every at in 0..a.size { moved_a[at] - a[at] == moved_b[at] - b[at] }
+  claim imbalance_at(all, moved_a, marker) - imbalance_at(all, a, marker)
+    == imbalance_at(all, moved_b, marker) - imbalance_at(all, b, marker)
+}

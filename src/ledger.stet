@@ -74,13 +74,8 @@ spec fn Ledger.accounts_for(self, marker: Int) -> Bool {
   if not 0 <= marker < partition.addresses.size { return true }
   at = partition.addresses[marker] else return true
   held = held_in(@members, @outbox, slot_for(at, region, @foreign_slots))
-  from_elsewhere = if at.region == region {
-    total_for(@received, at.slot)
-  } else {
-    -imbalance_at(measurements, start, marker)
-  }
-
-  held + mailed_to(@sent, at) == imbalance_at(measurements, @heights, marker) + from_elsewhere
+  kept_elsewhere = if at.region == region { 0 } else { imbalance_at(measurements, start, marker) }
+  held + @net_sent(at) + kept_elsewhere == imbalance_at(measurements, @heights, marker)
 }
 
 pub spec fn total_for(corrections: [Correction], slot: Int) -> Int {
@@ -89,6 +84,12 @@ pub spec fn total_for(corrections: [Correction], slot: Int) -> Int {
 
 pub spec fn mailed_to(letters: [Letter], at: Address) -> Int {
   letters.sum(one => if one.to == at.region { total_for(one.corrections, at.slot) } else { 0 })
+}
+
+// Returns what this ledger has put in the mail for an address, less what it has taken out.
+pub spec fn Ledger.net_sent(self, at: Address) -> Int {
+  mailed_to(@sent, at)
+    - if at.region == @charter.region { total_for(@received, at.slot) } else { 0 }
 }
 
 pub spec fn Ledger.owes_nothing(self) -> Bool {

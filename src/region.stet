@@ -7,7 +7,7 @@ pub type Region { pub readonly ledger: Ledger, steering: Steering }
   claim @steering.withholds_no_mail(@ledger)
 
 pub fn Region.new(take ledger: Ledger, tolerance: Tolerance) -> Region {
-  claim result.ledger.charter == ledger.charter
+  claim result.ledger.charter == ledger.charter and result.ledger.heights == ledger.heights
   claim result.ledger.sent == ledger.sent and result.ledger.received == ledger.received
   claim if ledger.owes_nothing() { result.ledger.owes_nothing() }
 

@@ -63,7 +63,7 @@ fn site_of(ledger: Ledger, slot: u32) -> Site {
 }
 
 pub fn Steering.new(edit ledger: Ledger, tolerance: Tolerance) -> Steering {
-  claim result.withholds_no_mail(ledger)
+  claim result.withholds_no_mail(ledger) and ledger.heights == old ledger.heights
   claim if (old ledger).owes_nothing() { ledger.owes_nothing() }
 
   count = ledger.members.size
@@ -97,6 +97,7 @@ fn exactly(whole: F64) -> Picometers {
 pub fn Steering.book_steps(edit self, edit ledger: Ledger) {
   proved require @withholds_no_mail(ledger)
   claim @withholds_no_mail(ledger)
+  claim if (old self).is_booked() { ledger.heights == old ledger.heights }
   claim if (old ledger).owes_nothing() { ledger.owes_nothing() }
   claim @is_booked()
   claim every slot, estimate in old @estimates {
@@ -122,6 +123,7 @@ pub fn Steering.book_steps(edit self, edit ledger: Ledger) {
 fn Steering.refresh(edit self, edit ledger: Ledger) {
   proved require @withholds_no_mail(ledger)
   claim @withholds_no_mail(ledger)
+  claim if (old self).is_booked() { @is_booked() and ledger.heights == old ledger.heights }
   claim if (old ledger).owes_nothing() { ledger.owes_nothing() }
 
   @book_steps(edit ledger)
@@ -149,6 +151,7 @@ fn Steering.is_exactly_within_tolerance(self, ledger: Ledger, slot: u32) -> Bool
 fn Steering.find_worst(edit self, edit ledger: Ledger) {
   proved require @withholds_no_mail(ledger)
   claim @withholds_no_mail(ledger)
+  claim if (old self).is_booked() { @is_booked() and ledger.heights == old ledger.heights }
   claim if (old ledger).owes_nothing() { ledger.owes_nothing() }
 
   tolerance = F64(@tolerance)

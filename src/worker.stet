@@ -1,6 +1,7 @@
 // What one thread does with its mail and its turns. It uses no port, so a test can run workers in
 // any order and hold their mail back.
-import ./ledger { Correction, Member }
+import ./ledger { Correction, Letter, Member, mailed_to, total_for }
+import ./partition { Address }
 import ./region { Region }
 import ./safra { Station, Token }
 
@@ -19,11 +20,22 @@ pub type Worker {
   number: Size,
   count: Size,
   limit: Size,
-  region: Region,
+  pub readonly region: Region,
   station: Station = Station.new(),
   token: Token?,
   pub readonly tally: Tally = Tally {},
   pub readonly has_stopped: Bool = false,
+}
+  // Between turns, no correction waits in the outbox, where the token couldn't see it.
+  claim @region.ledger.owes_nothing()
+
+// Returns the total of the corrections in some mail that are for one address.
+pub spec fn carried_to(mail: [Envelope], at: Address) -> Int {
+  mail.sum(one => if one.to == at.region { one.message.total_for(at.slot) } else { 0 })
+}
+
+pub spec fn Message.total_for(self, slot: Int) -> Int {
+  if self is :corrections(corrections) { total_for(corrections, slot) } else { 0 }
 }
 
 // What a worker hands in when it has stopped.
@@ -31,6 +43,8 @@ pub data Finished { members: List<Member>, tally: Tally }
 
 // Makes one of `count` workers, which will make at most `limit` adjustments.
 pub fn Worker.new(take region: Region, number: Size, count: Size, limit: Size) -> Worker {
+  proved require region.ledger.owes_nothing()
+
   Worker { number, count, limit, region, token: if number == 0 { Token.new() } else { none } }
 }
 
@@ -46,6 +60,11 @@ fn Worker.is_at_limit(self) -> Bool { @tally.adjustments >= @limit }
 pub fn Worker.is_idle(self) -> Bool { @is_at_limit() or @region.is_within_tolerance() }
 
 pub fn Worker.receive(edit self, take message: Message) {
+  claim every at: Address {
+    (old @region.ledger).net_sent(at) - @region.ledger.net_sent(at)
+      == if at.region == @region.ledger.charter.region { message.total_for(at.slot) } else { 0 }
+  }
+
   match take message {
     :corrections(corrections) => {
       @station.count_received()
@@ -64,22 +83,36 @@ pub fn Worker.turn_length(self) -> Size { (@region.size() / 12).clamp(64, 1024) 
 // Makes up to `most` adjustments, and returns the mail to send. If the worker is then idle, it has
 // nothing more to do until it receives something.
 pub fn Worker.take_turn(edit self, most: Size) -> List<Envelope> {
-  @tally.adjustments += @region.adjust(min(most, @limit - @tally.adjustments))
-
-  // The outbox is emptied before the token leaves, since the token can't see what's in it.
-  var mail = List<Envelope>()
-  for letter in take @region.take_letters() {
-    @station.count_sent()
-    @tally.letters_sent += 1
-    @tally.corrections_sent += letter.corrections.size
-    mail.push(Envelope { to: letter.to, message: :corrections(letter.corrections) })
+  claim every at: Address {
+    @region.ledger.net_sent(at) == (old @region.ledger).net_sent(at) + carried_to(result, at)
   }
 
+  @tally.adjustments += @region.adjust(min(most, @limit - @tally.adjustments))
+  var mail = seal(@region.take_letters(), edit @station, edit @tally)
   if @is_idle() and @token.take() is some(token) { mail.append(@pass_on(token)) }
   mail
 }
 
+// Puts each letter in an envelope, and counts it as sent.
+fn seal(take letters: List<Letter>, edit station: Station, edit tally: Tally) -> List<Envelope> {
+  claim every at: Address { carried_to(result, at) == mailed_to(letters, at) }
+
+  var mail = List<Envelope>()
+  for done, letter in take letters {
+    invariant every at: Address { carried_to(mail, at) == mailed_to((old letters)[..done], at) }
+
+    station.count_sent()
+    tally.letters_sent += 1
+    tally.corrections_sent += letter.corrections.size
+    mail.push(Envelope { to: letter.to, message: :corrections(letter.corrections) })
+  }
+
+  mail
+}
+
 fn Worker.pass_on(edit self, token: Token) -> List<Envelope> {
+  claim every at: Address { carried_to(result, at) == 0 }
+
   stamped = @station.stamp(token)
   if @number + 1 < @count {
     return [Envelope { to: @number + 1, message: :token(stamped) }]
