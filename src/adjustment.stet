@@ -1,14 +1,18 @@
 // A whole run: divide the network, let the threads work, and judge where they stopped.
-part team, team_books
+part team, team_books, team_token
 
 import ./imbalance_laws { same_moves_shift_alike }
 import ./ledger { Charter, Ledger, Member }
 import ./network { Imbalance, Network, Picometers, Tolerance, imbalance_at }
 import ./partition { Address, Partition }
 import ./region { Region }
+import ./safra { Ring }
 import ./threads { ThreadCount }
 import ./verdict { Books, Verdict, benchmarks_are_kept, is_balanced, judge, unbalanced_count }
-import ./worker { Envelope, Finished, Tally, Worker, carried_to }
+import ./worker {
+  Envelope, Finished, Tally, Worker, are_letters, carried_to, letter_count, tells_to_stop,
+  token_count,
+}
 
 // `limit` is the most adjustments that one thread may make.
 pub data Settings { threads: ThreadCount, tolerance: Tolerance, limit: Size }

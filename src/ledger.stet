@@ -191,6 +191,7 @@ pub fn Ledger.recycle(edit self, take letter: List<Correction>) {
 pub fn Ledger.take_letters(edit self) -> List<Letter> {
   claim @owes_nothing() and @sent == old @sent + result
   claim are_merged(result)
+  claim if (old self).owes_nothing() { result.is_empty() }
 
   letters = write_letters(edit @outbox, @unsent, edit @blank_letters)
   @unsent.clear()
@@ -221,6 +222,7 @@ fn write_letters(
   claim are_blank(blanks) and are_merged(result)
   claim every owed in outbox { owed.amount == 0 }
   claim are_paid_from(result, old outbox, outbox)
+  claim if every owed in old outbox { owed.amount == 0 } { result.is_empty() }
 
   var letters = List<Letter>()
   for done, index in unsent {

@@ -6,10 +6,10 @@ part safra_proof
 
 // `balance` is the letters that a thread has sent less those that it has received. A station is
 // black if it has received one since its last stamp.
-pub type Station { balance: Int = 0, is_black: Bool = false }
+pub type Station { pub readonly balance: Int = 0, pub readonly is_black: Bool = false }
 
 // Holds the sum of the balances that were stamped on it, and whether any station was black.
-pub type Token { balance: Int = 0, is_black: Bool = false }
+pub type Token { pub readonly balance: Int = 0, pub readonly is_black: Bool = false }
 
 pub fn Station.new() -> Station { Station {} }
 

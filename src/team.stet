@@ -8,11 +8,23 @@ part of adjustment
 pub type Team {
   pub readonly workers: List<Worker>,
   pub readonly mail: List<Envelope> = [],
+  ring: Ring,
+  is_over: Bool = false,  // The token has shown that all is quiet.
   job: ProofOnly<Job>,
 }
   claim are_hired_for(@workers, @job)
   // No correction is lost or counted twice.
   claim books_balance(@workers, @mail, @job)
+  // Nobody stops, or is told to, while a worker is busy or a letter is in transit.
+  claim every number, one in @workers {
+    @is_over == (one.has_stopped or tells_to_stop(@mail, number))
+  }
+  claim if @is_over {
+    letter_count(@mail) == 0 and every one in @workers { one.is_idle() }
+  }
+  // Until then, the token is never lost or doubled.
+  claim token_count(@mail) + @workers.count(one => one.token is not none) == Int(not @is_over)
+  claim is_view_of(@ring, @workers, @mail)
 
 spec data Job { network: Network, partition: Partition, start: List<Picometers> }
 
@@ -38,22 +50,42 @@ pub fn Team.new(network: Network, start: [Picometers], settings: Settings) -> Te
   var workers = List<Worker>()
   for number in 0..partition.members.size {
     invariant workers.size == number and every at, one in workers { is_fresh(one, job, at) }
+    invariant every at, one in workers { is_at_start(one, at, partition.members.size) }
+    invariant workers.count(one => one.token is not none) == min(number, 1)
 
     workers.push(hire(network, partition, start, settings, number))
   }
 
   proof fresh_books_balance(workers, job)
-  Team { workers, job: proof_only(job) }
+  Team { ring: Ring.new(workers.size), workers, job: proof_only(job) }
 }
 
 pub fn Team.take_turn(edit self, number: Size, most: Size) {
+  require number < @workers.size
+
+  prove if @workers[number].token is not none { token_count(@mail) == 0 and not @is_over }
+  prove if @workers[number].token is not none {
+    every one in @mail { one.message is not :token(_) }
+  }
+
   sent = @workers[number].take_turn(most)
-  @mail.append(sent)
+  letters = sent.count(one => one.message is :corrections(_))
+  if follow_turn(edit @ring, number, letters, @workers[number].is_idle(), letters < sent.size) {
+    @is_over = true
+  }
+
+  @mail.extend(sent)
+  prove every to in 0..@workers.size { tells_to_stop(sent, to) == (@is_over and not old @is_over) }
+  prove every to in 0..@workers.size {
+    tells_to_stop(@mail, to) == (tells_to_stop(old @mail, to) or tells_to_stop(sent, to))
+  }
+
   proof books_stay_balanced(old @workers, old @mail, @workers, @mail, @job, number)
 }
 
 pub fn Team.deliver(edit self, index: Size) {
   envelope = @mail.remove(index)
   @workers[envelope.to].receive(copy envelope.message)
+  if envelope.message is :corrections(_) { @ring.deliver(envelope.to) }
   proof books_stay_balanced(old @workers, old @mail, @workers, @mail, @job, envelope.to)
 }

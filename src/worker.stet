@@ -17,17 +17,25 @@ pub data Tally {
 }
 
 pub type Worker {
-  number: Size,
-  count: Size,
+  pub readonly number: Size,
+  pub readonly count: Size,
   limit: Size,
   pub readonly region: Region,
-  station: Station = Station.new(),
-  token: Token?,
+  pub readonly station: Station = Station.new(),
+  pub readonly token: Token?,
   pub readonly tally: Tally = Tally {},
   pub readonly has_stopped: Bool = false,
 }
   // Between turns, no correction waits in the outbox, where the token couldn't see it.
   claim @region.ledger.owes_nothing()
+  claim @station.balance == @tally.letters_sent - @tally.letters_received
+  claim @tally.adjustments <= @limit
+
+pub spec fn letter_count(mail: [Envelope]) -> Int {
+  mail.count(one => one.message is :corrections(_))
+}
+
+pub spec fn token_count(mail: [Envelope]) -> Int { mail.count(one => one.message is :token(_)) }
 
 // Returns the total of the corrections in some mail that are for one address.
 pub spec fn carried_to(mail: [Envelope], at: Address) -> Int {
@@ -87,14 +95,62 @@ pub fn Worker.take_turn(edit self, most: Size) -> List<Envelope> {
     @region.ledger.net_sent(at) == (old @region.ledger).net_sent(at) + carried_to(result, at)
   }
 
+  claim if (old self).is_idle() { @is_idle() and letter_count(result) == 0 }
+  claim @station.balance == old @station.balance + letter_count(result)
+
+  // It stamps the token and passes it on if it has it and is now idle, and never otherwise.
+  claim if @is_idle() and old @token is some(token) {
+    @token is none
+      and not @station.is_black
+      and passes_on(
+        result,
+        token.balance + @station.balance,
+        token.is_black or old @station.is_black,
+        @number,
+        @count,
+      )
+  } else {
+    @token == old @token and @station.is_black == old @station.is_black and are_letters(result)
+  }
+
   @tally.adjustments += @region.adjust(min(most, @limit - @tally.adjustments))
   var mail = seal(@region.take_letters(), edit @station, edit @tally)
   if @is_idle() and @token.take() is some(token) { mail.append(@pass_on(token)) }
   mail
 }
 
+pub spec fn are_letters(mail: [Envelope]) -> Bool {
+  every one in mail { one.message is :corrections(_) }
+}
+
+// Says that besides letters, the mail has just what should follow a token with these stamps.
+spec fn passes_on(mail: [Envelope], balance: Int, is_black: Bool, number: Int, count: Int) -> Bool {
+  is_last = number + 1 >= count
+  is_over = is_last and balance == 0 and not is_black
+  token_count(mail) == Int(not is_over)
+    and (if is_over {
+      every to in 0..count { tells_to_stop(mail, to) }
+    })
+    and every one in mail {
+      match one.message {
+        :corrections(_) => true
+        :token(next) if is_last => one.to == 0 and next == Token.new()
+        :token(next) =>
+          one.to == number + 1 and next.balance == balance and next.is_black == is_black
+        :stop => is_over
+      }
+    }
+}
+
+pub spec fn tells_to_stop(mail: [Envelope], to: Int) -> Bool {
+  any one in mail { one.to == to and one.message is :stop }
+}
+
 // Puts each letter in an envelope, and counts it as sent.
 fn seal(take letters: List<Letter>, edit station: Station, edit tally: Tally) -> List<Envelope> {
+  claim are_letters(result) and letter_count(result) == letters.size
+  claim station.balance == old station.balance + letters.size
+  claim tally.letters_sent == old tally.letters_sent + letters.size
   claim every at: Address { carried_to(result, at) == mailed_to(letters, at) }
 
   var mail = List<Envelope>()
@@ -111,6 +167,14 @@ fn seal(take letters: List<Letter>, edit station: Station, edit tally: Tally) ->
 }
 
 fn Worker.pass_on(edit self, token: Token) -> List<Envelope> {
+  claim passes_on(
+    result,
+    token.balance + @station.balance,
+    token.is_black or old @station.is_black,
+    @number,
+    @count,
+  )
+  claim letter_count(result) == 0
   claim every at: Address { carried_to(result, at) == 0 }
 
   stamped = @station.stamp(token)
