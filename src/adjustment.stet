@@ -8,7 +8,9 @@ import ./partition { Address, Partition }
 import ./region { Region }
 import ./safra { Ring }
 import ./threads { ThreadCount }
-import ./verdict { Books, Verdict, benchmarks_are_kept, is_balanced, judge, unbalanced_count }
+import ./verdict {
+  Books, Verdict, are_right, benchmarks_are_kept, is_balanced, judge, unbalanced_count,
+}
 import ./worker {
   Envelope, Finished, Tally, Worker, are_letters, carried_to, letter_count, tells_to_stop,
   token_count,
@@ -21,6 +23,10 @@ pub data Settings { threads: ThreadCount, tolerance: Tolerance, limit: Size }
 pub data Outcome { verdict: Verdict, heights: List<Picometers>, tallies: List<Tally> }
 
 fn gather_books(take heights: List<Picometers>, take workers: List<Finished>) -> Books {
+  claim are_gathered(result, heights, workers)
+  claim result.letters_in_transit
+    == workers.sum(one => one.tally.letters_sent - one.tally.letters_received)
+
   var imbalances = List<Imbalance>.filled(heights.size, 0)
   for one in workers {
     for member in one.members {

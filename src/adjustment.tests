@@ -1,3 +1,4 @@
+import random
 import ./least_squares { best_heights }
 import ./plain
 import ./samples { District, Sketch, Threads, draw, lay_out, triangle }
@@ -52,4 +53,22 @@ test "a run that may do nothing keeps its heights, and isn't settled" {
 test "a run that settles on its very last adjustment is settled" {
   outcome = run(triangle(), [1000, 2000, 3800], Settings { threads: 1, tolerance: 62, limit: 1 })
   expect outcome.verdict == :settled and outcome.heights == [1000, 1838, 3800]
+}
+
+// A team that could never get this far would keep its claims too.
+test "a team runs to its end, and hands in books that are settled" (
+  sketch: Sketch,
+  count: Threads,
+  seed: u64,
+) {
+  network = draw(sketch)
+  start = network.carried_heights()
+  var team = Team.new(network, start, Settings { threads: count, tolerance: 1, limit: 1_000_000 })
+  var rng = random.new(seed)
+  while not team.workers.all(one => one.has_stopped) {
+    team.take_turn(rng.below(team.workers.size), 64)
+    while not team.mail.is_empty() and rng.chance(0.9) { team.deliver(rng.below(team.mail.size)) }
+  }
+
+  expect judge(network, team.finish(start), 1) == :settled
 }

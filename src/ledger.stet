@@ -96,6 +96,13 @@ pub spec fn Ledger.owes_nothing(self) -> Bool {
   every owed in @outbox { owed.amount == 0 }
 }
 
+pub spec fn Ledger.has_mailed_the_same_as(self, earlier: Ledger) -> Bool {
+  @charter == earlier.charter
+    and @sent == earlier.sent
+    and @received == earlier.received
+    and if earlier.owes_nothing() { @owes_nothing() }
+}
+
 // Says that none of a member's neighbors is in another region.
 pub spec fn Ledger.is_inland(self, slot: Int) -> Bool {
   every link in links_at(@rows, @long_rows, slot) { link.slot < @rows.size }

@@ -174,6 +174,12 @@ pub fn Network.weights(self) -> List<Int> {
 
 // Gives each marker a first height, by adding up the rises from its nearest benchmark.
 pub fn Network.carried_heights(self) -> List<Picometers> {
+  claim if succeeds {
+    result.size == @markers.size and every at, marker in @markers {
+      if marker.fixed_height is some(fixed) { result[at] == fixed }
+    }
+  }
+
   var heights = @markers.map(marker => marker.fixed_height.map(fixed => i128(fixed)))
   var waiting = Deque<(Size, Picometers)>()
   for marker, height in heights {
@@ -181,7 +187,15 @@ pub fn Network.carried_heights(self) -> List<Picometers> {
   }
 
   while waiting.pop_front() is some((marker, height)) {
+    invariant every at, one in @markers {
+      if one.fixed_height is some(fixed) { heights[at] is some(kept) and kept == fixed }
+    }
+
     for index in @measurements_at(marker) {
+      invariant every at, one in @markers {
+        if one.fixed_height is some(fixed) { heights[at] is some(kept) and kept == fixed }
+      }
+
       measurement = @measurements[index]
       neighbor = measurement.other_end(marker)
       if heights[neighbor] is not none { continue }

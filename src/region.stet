@@ -1,5 +1,5 @@
 // One thread's share of the network: its exact books, and the estimates that steer its work.
-import ./ledger { Correction, Ledger, Letter, Member }
+import ./ledger { Correction, Ledger, Letter }
 import ./network { Tolerance }
 import ./steering { Steering }
 
@@ -7,9 +7,7 @@ pub type Region { pub readonly ledger: Ledger, steering: Steering }
   claim @steering.withholds_no_mail(@ledger)
 
 pub fn Region.new(take ledger: Ledger, tolerance: Tolerance) -> Region {
-  claim result.ledger.charter == ledger.charter and result.ledger.heights == ledger.heights
-  claim result.ledger.sent == ledger.sent and result.ledger.received == ledger.received
-  claim if ledger.owes_nothing() { result.ledger.owes_nothing() }
+  claim result.ledger.has_mailed_the_same_as(ledger) and result.ledger.heights == ledger.heights
 
   steering = Steering.new(edit ledger, tolerance)
   Region { ledger, steering }
@@ -34,8 +32,13 @@ pub fn Region.receive(edit self, take corrections: List<Correction>) {
 // These are complete, since a step on the border is booked at once.
 pub fn Region.take_letters(edit self) -> List<Letter> { @ledger.take_letters() }
 
-// Returns the members, with every step booked.
-pub fn Region.close(take self) -> List<Member> {
+// Returns the ledger, with every step booked.
+pub fn Region.close(take self) -> Ledger {
+  claim result.has_mailed_the_same_as(@ledger)
+  claim every slot, member in result.members {
+    member.height == @ledger.members[slot].height + @steering.unbooked_at(slot)
+  }
+
   @steering.book_steps(edit @ledger)
-  @ledger.into_members()
+  @ledger
 }

@@ -1,3 +1,4 @@
+import ./ledger { Member }
 import ./network { Measurement, Network }
 import ./partition { Partition }
 import ./samples { District, Sketch, Threads, draw, lay_out, steepened, triangle }
@@ -14,7 +15,7 @@ fn regions_of(network: Network, count: Size) -> List<Region> {
 }
 
 // Closes a copy, so that looking doesn't book the region's own steps.
-fn Region.members(self) -> List<Member> { (copy self).close() }
+fn Region.members(self) -> List<Member> { (copy self).close().into_members() }
 
 fn expect_exact_books(network: Network, threads: Size, actions: [Action], turn_length: Size) {
   var regions = regions_of(network, threads), mail = List<Letter>()

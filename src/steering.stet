@@ -46,8 +46,9 @@ pub spec fn Steering.withholds_no_mail(self, ledger: Ledger) -> Bool {
   }
 }
 
-spec fn Estimate.unbooked_steps(self) -> Int {
-  if @unbooked == 0.0 { 0 } else { exactly(@unbooked) }
+pub spec fn Steering.unbooked_at(self, slot: Int) -> Int {
+  if not 0 <= slot < @estimates.size or @estimates[slot].unbooked == 0.0 { return 0 }
+  exactly(@estimates[slot].unbooked)
 }
 
 pub spec fn Steering.is_booked(self) -> Bool {
@@ -100,14 +101,13 @@ pub fn Steering.book_steps(edit self, edit ledger: Ledger) {
   claim if (old self).is_booked() { ledger.heights == old ledger.heights }
   claim if (old ledger).owes_nothing() { ledger.owes_nothing() }
   claim @is_booked()
-  claim every slot, estimate in old @estimates {
-    ledger.members[slot].height == (old ledger).members[slot].height + estimate.unbooked_steps()
+  claim every slot, member in ledger.members {
+    member.height == (old ledger).members[slot].height + (old self).unbooked_at(slot)
   }
 
   for slot, edit estimate in @estimates {
     invariant every at in 0..slot {
-      ledger.members[at].height
-        == (old ledger).members[at].height + (old @estimates)[at].unbooked_steps()
+      ledger.members[at].height == (old ledger).members[at].height + (old self).unbooked_at(at)
     }
 
     invariant every at in slot..ledger.members.size {

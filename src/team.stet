@@ -12,9 +12,9 @@ pub type Team {
   is_over: Bool = false,  // The token has shown that all is quiet.
   job: ProofOnly<Job>,
 }
-  claim are_hired_for(@workers, @job)
+  claim cover(ledgers_of(@workers), @job)
   // No correction is lost or counted twice.
-  claim books_balance(@workers, @mail, @job)
+  claim books_balance(ledgers_of(@workers), @mail, @job)
   // Nobody stops, or is told to, while a worker is busy or a letter is in transit.
   claim every number, one in @workers {
     @is_over == (one.has_stopped or tells_to_stop(@mail, number))
@@ -30,13 +30,13 @@ spec data Job { network: Network, partition: Partition, start: List<Picometers> 
 
 // Each imbalance, with the corrections that are on their way to it, is what the measurements give
 // for the heights that all the workers have now.
-spec fn books_balance(workers: [Worker], mail: [Envelope], job: Job) -> Bool {
+spec fn books_balance(ledgers: [Ledger], mail: [Envelope], job: Job) -> Bool {
   opaque
   every marker, address in job.partition.addresses {
     if address is some(at) {
-      member_at(workers, at) is some(member)
+      member_at(ledgers, at) is some(member)
         and member.imbalance + carried_to(mail, at)
-          == imbalance_at(job.network.measurements, heights_of(workers, job), marker)
+          == imbalance_at(job.network.measurements, heights_of(ledgers, job), marker)
     }
   }
 }
@@ -49,14 +49,15 @@ pub fn Team.new(network: Network, start: [Picometers], settings: Settings) -> Te
   spec job = Job { network, partition, start }
   var workers = List<Worker>()
   for number in 0..partition.members.size {
-    invariant workers.size == number and every at, one in workers { is_fresh(one, job, at) }
+    invariant workers.size == number
+      and every at, one in workers { is_fresh(one.region.ledger, job, at) }
     invariant every at, one in workers { is_at_start(one, at, partition.members.size) }
     invariant workers.count(one => one.token is not none) == min(number, 1)
 
     workers.push(hire(network, partition, start, settings, number))
   }
 
-  proof fresh_books_balance(workers, job)
+  proof fresh_books_balance(ledgers_of(workers), job)
   Team { ring: Ring.new(workers.size), workers, job: proof_only(job) }
 }
 
@@ -80,12 +81,56 @@ pub fn Team.take_turn(edit self, number: Size, most: Size) {
     tells_to_stop(@mail, to) == (tells_to_stop(old @mail, to) or tells_to_stop(sent, to))
   }
 
-  proof books_stay_balanced(old @workers, old @mail, @workers, @mail, @job, number)
+  proof books_stay_balanced(
+    ledgers_of(old @workers),
+    old @mail,
+    ledgers_of(@workers),
+    @mail,
+    @job,
+    number,
+  )
 }
 
 pub fn Team.deliver(edit self, index: Size) {
   envelope = @mail.remove(index)
   @workers[envelope.to].receive(copy envelope.message)
   if envelope.message is :corrections(_) { @ring.deliver(envelope.to) }
-  proof books_stay_balanced(old @workers, old @mail, @workers, @mail, @job, envelope.to)
+  proof books_stay_balanced(
+    ledgers_of(old @workers),
+    old @mail,
+    ledgers_of(@workers),
+    @mail,
+    @job,
+    envelope.to,
+  )
+}
+
+// Ends the run as `run` does. The books then pass `judge`.
+pub fn Team.finish(take self, take start: List<Picometers>) -> Books {
+  proved require start == @job.start, any one in @workers { one.has_stopped }
+  claim result.heights.size == start.size
+  claim if benchmarks_are_kept(@job.network, start) { are_right(@job.network, result) }
+
+  var finished = List<Finished>()
+  for number, one in @workers {
+    invariant finished.size == number
+    invariant every at, done in finished {
+      done.ledger.has_mailed_the_same_as(@workers[at].region.ledger)
+    }
+
+    invariant finished.sum(done => done.tally.letters_sent - done.tally.letters_received)
+      == @ring.stations[..number].sum(station => station.balance)
+
+    finished.push(one.finish())
+  }
+
+  spec (handed_in, closed) = (finished, finished.map(one => one.ledger))
+  prove books_balance(closed, @mail, @job) by {
+    closed_books_balance(ledgers_of(@workers), closed, @mail, @job, closed.size)
+    prove identical(closed[..closed.size] + ledgers_of(@workers)[closed.size..], closed)
+  }
+
+  books = gather_books(start, finished)
+  proof gathered_books_are_right(books, handed_in, @mail, @job)
+  books
 }

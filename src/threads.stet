@@ -33,6 +33,8 @@ Mailbox is Mail {
 }
 
 fn work_until_stopped(edit own: Worker, thread: Int, bell: tasks.Notify) {
+  claim own.has_stopped
+
   loop {
     for message in take Mail.collect(thread) { own.receive(message) }
     if own.has_stopped { return }

@@ -1,6 +1,6 @@
 // What one thread does with its mail and its turns. It uses no port, so a test can run workers in
 // any order and hold their mail back.
-import ./ledger { Correction, Letter, Member, mailed_to, total_for }
+import ./ledger { Correction, Ledger, Letter, Member, mailed_to, total_for }
 import ./partition { Address }
 import ./region { Region }
 import ./safra { Station, Token }
@@ -47,7 +47,12 @@ pub spec fn Message.total_for(self, slot: Int) -> Int {
 }
 
 // What a worker hands in when it has stopped.
-pub data Finished { members: List<Member>, tally: Tally }
+pub type Finished {
+  pub readonly members: List<Member>,
+  pub readonly tally: Tally,
+  pub readonly ledger: ProofOnly<Ledger>,
+}
+  claim @members == @ledger.members
 
 // Makes one of `count` workers, which will make at most `limit` adjustments.
 pub fn Worker.new(take region: Region, number: Size, count: Size, limit: Size) -> Worker {
@@ -57,8 +62,11 @@ pub fn Worker.new(take region: Region, number: Size, count: Size, limit: Size) -
 }
 
 pub fn Worker.finish(take self) -> Finished {
+  claim result.tally == @tally and result.ledger.has_mailed_the_same_as(@region.ledger)
+
   Worker { region, tally, .. } = take self
-  Finished { members: region.close(), tally }
+  closed = region.close()
+  Finished { ledger: proof_only(closed), members: closed.into_members(), tally }
 }
 
 fn Worker.is_at_limit(self) -> Bool { @tally.adjustments >= @limit }
