@@ -4,7 +4,7 @@ import ./network { Tolerance }
 import ./steering { Steering }
 
 pub type Region { pub readonly ledger: Ledger, steering: Steering }
-  claim @steering.withholds_no_mail(@ledger)
+  claim @steering.is_ready(@ledger)
 
 pub fn Region.new(take ledger: Ledger, tolerance: Tolerance) -> Region {
   claim result.ledger.has_mailed_the_same_as(ledger) and result.ledger.heights == ledger.heights

@@ -3,10 +3,12 @@
 // The ledger's 128-bit sums are too slow to redo after every step. So this works on floating-point
 // estimates, and adds up each marker's steps, which are whole picometers, to book them together.
 // Only the ledger is ever mailed or reported.
+part steering_proof
+
 import ./ledger { Correction, Ledger, Link, row_size }
 import ./network { Picometers, Tolerance }
 import ./pace { Pace, Surroundings, drift_after }
-import ./ranking { Entry, Ranking, item_of }
+import ./ranking { Entry, Ranking, entry_of, item_of, rank_of }
 
 // Up to here, an F64 adds whole numbers exactly.
 const exact_range = 1 << 52
@@ -39,22 +41,6 @@ pub type Steering {
   pub readonly is_within_tolerance: Bool = false,
 }
 
-// Only steps that owe nothing to another region are ever left unbooked.
-pub spec fn Steering.withholds_no_mail(self, ledger: Ledger) -> Bool {
-  @estimates.size == ledger.members.size and every slot, estimate in @estimates {
-    if estimate.site is :border { estimate.unbooked == 0.0 } else { ledger.is_inland(slot) }
-  }
-}
-
-pub spec fn Steering.unbooked_at(self, slot: Int) -> Int {
-  if not 0 <= slot < @estimates.size or @estimates[slot].unbooked == 0.0 { return 0 }
-  exactly(@estimates[slot].unbooked)
-}
-
-pub spec fn Steering.is_booked(self) -> Bool {
-  every estimate in @estimates { estimate.unbooked == 0.0 }
-}
-
 fn site_of(ledger: Ledger, slot: u32) -> Site {
   claim (result is not :border) == ledger.is_inland(slot)
 
@@ -64,7 +50,7 @@ fn site_of(ledger: Ledger, slot: u32) -> Site {
 }
 
 pub fn Steering.new(edit ledger: Ledger, tolerance: Tolerance) -> Steering {
-  claim result.withholds_no_mail(ledger) and ledger.heights == old ledger.heights
+  claim result.is_ready(ledger) and ledger.heights == old ledger.heights
   claim if (old ledger).owes_nothing() { ledger.owes_nothing() }
 
   count = ledger.members.size
@@ -96,8 +82,8 @@ fn exactly(whole: F64) -> Picometers {
 }
 
 pub fn Steering.book_steps(edit self, edit ledger: Ledger) {
-  proved require @withholds_no_mail(ledger)
-  claim @withholds_no_mail(ledger)
+  proved require @is_sound(ledger)
+  claim @is_sound(ledger)
   claim if (old self).is_booked() { ledger.heights == old ledger.heights }
   claim if (old ledger).owes_nothing() { ledger.owes_nothing() }
   claim @is_booked()
@@ -121,8 +107,8 @@ pub fn Steering.book_steps(edit self, edit ledger: Ledger) {
 
 // Rids the estimates of their rounding errors.
 fn Steering.refresh(edit self, edit ledger: Ledger) {
-  proved require @withholds_no_mail(ledger)
-  claim @withholds_no_mail(ledger)
+  proved require @is_sound(ledger)
+  claim @is_sound(ledger)
   claim if (old self).is_booked() { @is_booked() and ledger.heights == old ledger.heights }
   claim if (old ledger).owes_nothing() { ledger.owes_nothing() }
 
@@ -149,8 +135,8 @@ fn Steering.is_exactly_within_tolerance(self, ledger: Ledger, slot: u32) -> Bool
 
 // Makes `worst` the entry of the marker to adjust next, or finds that all are within tolerance.
 fn Steering.find_worst(edit self, edit ledger: Ledger) {
-  proved require @withholds_no_mail(ledger)
-  claim @withholds_no_mail(ledger)
+  proved require @is_sound(ledger)
+  claim @is_ready(ledger)
   claim if (old self).is_booked() { @is_booked() and ledger.heights == old ledger.heights }
   claim if (old ledger).owes_nothing() { ledger.owes_nothing() }
 
@@ -173,8 +159,8 @@ fn Steering.find_worst(edit self, edit ledger: Ledger) {
 
 // Takes account of corrections that the ledger has just received.
 pub fn Steering.notice(edit self, edit ledger: Ledger, corrections: [Correction]) {
-  proved require @withholds_no_mail(ledger)
-  claim @withholds_no_mail(ledger)
+  proved require @is_ready(ledger)
+  claim @is_ready(ledger)
   claim if (old ledger).owes_nothing() { ledger.owes_nothing() }
 
   for correction in corrections {
@@ -192,8 +178,8 @@ pub fn Steering.notice(edit self, edit ledger: Ledger, corrections: [Correction]
 // Adjusts the marker with the largest mean misfit, `most` times or until all are within tolerance.
 // Returns how many adjustments it made.
 pub fn Steering.adjust(edit self, edit ledger: Ledger, most: Size) -> Size {
-  proved require @withholds_no_mail(ledger)
-  claim @withholds_no_mail(ledger)
+  proved require @is_ready(ledger)
+  claim @is_ready(ledger)
   claim result == most or (result < most and @is_within_tolerance)
   claim if most == 0 or old @is_within_tolerance {
     result == 0 and identical(self, old self) and identical(ledger, old ledger)
@@ -210,12 +196,14 @@ pub fn Steering.adjust(edit self, edit ledger: Ledger, most: Size) -> Size {
 
 // Makes at least one adjustment, and stops early if the next one has to be left to `find_worst`.
 simd fn Steering.adjust_while_sure(edit self, edit ledger: Ledger, most: Size) -> Size {
-  proved require @withholds_no_mail(ledger)
-  claim @withholds_no_mail(ledger)
+  proved require @is_ready(ledger)
+  claim @is_sound(ledger)
   claim result <= most
 
   surely_too_large = F64(@tolerance) * doubt
   for done in 1..=most {
+    invariant @is_ready(ledger)
+
     slot = item_of(@worst)
     site = @estimates[slot].site
     step = match site {
@@ -263,10 +251,17 @@ inline fn Steering.choose_step(edit self, slot: u32, links: [Link], is_on_border
 
 // Moves one marker in the estimates, and returns its step.
 inline fn Steering.move(edit self, slot: u32, links: [Link], is_on_border: Bool) -> F64 {
+  proved require @is_ranked(), @is_worst(slot)
+  claim @is_ranked()
+
   // The worst of the markers that won't change is found first, so that the processor can do that
   // while it works out the step.
   @ranking.withdraw(slot)
   for link in links {
+    invariant every at in 0..@estimates.size {
+      @ranks(at) or at == slot or links.any(one => one.slot == at)
+    }
+
     if is_on_border and link.slot >= @estimates.size { continue }
     @ranking.withdraw(link.slot)
   }
@@ -278,7 +273,12 @@ inline fn Steering.move(edit self, slot: u32, links: [Link], is_on_border: Bool)
   own.misfit -= step
   own.drift = F32(drift_after(F64(own.drift), step))
   var changed = @ranking.set(slot, own.misfit)
-  for link in links {
+  for done, link in links {
+    invariant @ranking.is_bounded_by(max(changed, unchanged))
+    invariant every at in 0..@estimates.size {
+      @ranks(at) or any next in done..links.size { links[next].slot == at }
+    }
+
     if is_on_border and link.slot >= @estimates.size { continue }
     edit neighbor = @estimates[link.slot]
     neighbor.misfit = step.mul_add(F64(link.weight) * neighbor.inverse_weight, neighbor.misfit)
