@@ -60,6 +60,16 @@ test "a run at its limit counts every marker that's out of tolerance, and no oth
   })
 }
 
+test "--tolerance decides the verdict, to the picometer" with scenarios {
+  twice = "benchmark a 0\nlevel a b 0\nlevel a b 0.000000001\n"
+  with_tool(() => {
+    settled = run_command("--limit 0 --tolerance 500", input: twice)
+    expect settled.exit_code == 0
+    expect settled.stdout.starts_with("Settled: every imbalance is within 500 pm")
+    expect run_command("--limit 0 --tolerance 499", input: twice).exit_code == 1
+  })
+}
+
 test "the example's misread crossing fits worst" with scenarios {
   with_tool(() => {
     expect run_command("polder.txt --worst 1").stdout.contains("10  D2    D4")

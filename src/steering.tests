@@ -2,6 +2,7 @@ import ./ledger { Member }
 import ./network { Network }
 import ./partition { Partition }
 import ./samples { District, Sketch, Threads, draw, lay_out, steepened, triangle }
+import ./survey
 
 // The two halves of a network's first region.
 data Halves { ledger: Ledger, steering: Steering }
@@ -43,6 +44,23 @@ test "the ledger gets every step that the estimates took" (district: District, t
 
 test "steps that a float can't add up are booked to the last picometer" {
   expect_steps_booked_exactly(Halves.new(steepened(triangle(), each(26, 28, 29, 30)), 1))
+}
+
+test "so are steps on either side of the 9 km where a float starts to skip picometers" {
+  blunder = "benchmark a 0\nlevel a b 0 300\nlevel b c 0 70\nlevel c a {2000 * each(1..40)} 1100"
+  expect_steps_booked_exactly(Halves.new(survey.parse(blunder).network, 1))
+}
+
+test "the travel allows for corrections that are too small to change an estimate" {
+  var region = Halves.new(triangle(), 1)
+  amounts = [i128(1) << 70] + List.filled(1000, i128(1) << 16)
+  corrections = amounts.map(amount => Correction { slot: 0, amount })
+  for correction in corrections { region.ledger.receive(correction) }
+  region.steering.notice(edit region.ledger, corrections)
+
+  member = region.ledger.members[0]
+  error = region.steering.estimates[0].misfit - F64(member.imbalance) / F64(member.weight)
+  expect error.abs() <= region.steering.travel / F64(1 << 50)
 }
 
 test "after each turn, the estimates are right to seven digits of the worst misfit" (

@@ -19,11 +19,17 @@ locked type Mailbox { bell: tasks.Notify, messages: List<Message> = [], finished
 
 Mailbox is Mail {
   fn post(edit self, _thread: Int, take message: Message) {
+    claim @messages == old @messages + [message]
+
     @messages.push(message)
     @bell.wake_all()
   }
 
-  fn collect(edit self, _thread: Int) -> List<Message> { replace(edit @messages, []) }
+  fn collect(edit self, _thread: Int) -> List<Message> {
+    claim result == old @messages and @messages.is_empty()
+
+    replace(edit @messages, [])
+  }
 
   fn has_mail(self, _thread: Int) -> Bool { not @messages.is_empty() }
 

@@ -100,3 +100,9 @@ for threads in [2, 3, 4]:
 uneven = polders(side=5, markers_per_line=3, benchmark_count=40, lengths=[10**n for n in range(7)])
 for options in ["--threads 1", "--threads 3", "--fold-lines"]:
     expect_settled(uneven, f"--tolerance 1 --limit 5000000000 {options}")
+
+# A run whose heights were lost doesn't exit as a settled one does.
+if os.path.exists("/dev/full"):
+    with open("/dev/full", "w") as full:
+        lost = subprocess.run(os.environ["PROGRAM"], input=b"benchmark a 0", stdout=full, stderr=subprocess.PIPE)
+    assert lost.returncode == 3, lost
