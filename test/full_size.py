@@ -97,9 +97,15 @@ for threads in [2, 3, 4]:
     expect_agreement(comb, f"--threads {threads}", "--fold-lines")
 
 # A short leg between long ones magnifies both the tolerance and the work, by the ratio of lengths.
-uneven = polders(side=5, markers_per_line=3, benchmark_count=40, lengths=[10**n for n in range(7)])
-for options in ["--threads 1", "--threads 3", "--fold-lines"]:
-    expect_settled(uneven, f"--tolerance 1 --limit 5000000000 {options}")
+lengths = [10**n for n in range(7)]
+uneven = polders(side=5, markers_per_line=3, benchmark_count=40, lengths=lengths)
+for options in ["--threads 1", "--fold-lines"]:
+    expect_settled(uneven, f"--tolerance 1 {options}")
+
+# Between threads that work is mail, so they get a limit, or else lengths of up to 10 km.
+assert run(uneven[0], "--tolerance 1 --threads 3 --limit 50000")[:2] == (1, "NOT SETTLED")
+less_uneven = polders(side=5, markers_per_line=3, benchmark_count=40, lengths=lengths[:5])
+expect_settled(less_uneven, "--tolerance 1 --threads 3")
 
 # A run whose heights were lost doesn't exit as a settled one does.
 if os.path.exists("/dev/full"):
