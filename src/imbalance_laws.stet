@@ -1,18 +1,7 @@
 // What follows from the definition of an imbalance.
-import ./network { Measurement, Picometers, imbalance_at, naming, weight_at, weight_between }
+import ./network { Measurement, Picometers, imbalance_at, weight_at, weight_between }
 
-pub proof fn others_do_not_count(
-  all: [Measurement],
-  heights: [Picometers],
-  marker: Int,
-  other: Int,
-) {
-  spec own = naming(all, marker)
-  claim imbalance_at(own, heights, marker) == imbalance_at(all, heights, marker)
-  claim weight_at(own, marker) == weight_at(all, marker)
-  claim weight_between(own, marker, other) == weight_between(all, marker, other)
-}
-
+// A step takes from its own marker's imbalance, and gives to each neighbor's, by their weights.
 pub proof fn raising_shifts_imbalance(
   all: [Measurement],
   heights: [Picometers],

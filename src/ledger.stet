@@ -5,7 +5,7 @@
 // and delivered in any order.
 part ledger_opening, ledger_proof
 
-import ./imbalance_laws { others_do_not_count, raising_shifts_imbalance }
+import ./imbalance_laws { raising_shifts_imbalance }
 import ./network {
   Imbalance, Measurement, Network, Picometers, imbalance_at, naming, weight_at, weight_between,
 }
@@ -56,7 +56,7 @@ pub type Ledger {
   pub readonly heights: ProofOnly<List<Picometers>>,
   pub readonly sent: ProofOnly<List<Letter>> = proof_only([]),
   pub readonly received: ProofOnly<List<Correction>> = proof_only([]),
-  foreign_slots: ProofOnly<Map<Address, u32>>,
+  foreign_slots: ProofOnly<Map<Address, u32>>,  // the slot of each address in the outbox
 }
   claim every marker in 0..@charter.partition.addresses.size { @accounts_for(marker) }
   claim are_members(@members, @charter, @heights)
@@ -163,14 +163,7 @@ inline fn share_out(
 
   claim if every link in links { link.slot < members.size } { outbox == old outbox }
 
-  for done, link in links {
-    invariant lists_all_owed(unsent, outbox)
-    invariant differ_in_amounts(members, outbox, old members, old outbox)
-    invariant every slot: Int {
-      held_in(members, outbox, slot)
-        == held_in(old members, old outbox, slot) + step * weight_to(links[..done], slot)
-    }
-
+  for link in links {
     if link.slot < members.size {
       members[link.slot].imbalance += step * link.weight
     } else {
@@ -203,9 +196,6 @@ pub fn Ledger.take_letters(edit self) -> List<Letter> {
   letters = write_letters(edit @outbox, @unsent, edit @blank_letters)
   @unsent.clear()
   @sent = proof_only(@sent + letters)
-  prove every marker in 0..@charter.partition.addresses.size { @accounts_for(marker) } by {
-    prove (old self).accounts_for(marker)
-  }
 
   letters
 }

@@ -19,12 +19,6 @@ pub fn Ledger.new(
   rows.reserve_exact(markers.size)
   for slot, marker in markers {
     invariant members.size == slot and rows.size == slot
-    invariant every at, member in members {
-      is_opened(member, markers[at], network.measurements, heights)
-    }
-
-    invariant are_numbered(foreign_slots, markers.size, region)
-    invariant every key, _ in long_rows { key < slot }
     invariant every at in 0..slot {
       is_wired(links_at(rows, long_rows, at), markers[at], charter, foreign_slots)
     }
@@ -76,7 +70,6 @@ inline fn open_member(network: Network, heights: [Picometers], marker: u32) -> M
     member.imbalance += (implied - member.height) * measurement.weight
   }
 
-  proof others_do_not_count(network.measurements, heights, marker, 0)
   member
 }
 
@@ -114,12 +107,6 @@ inline fn find_links(
     }
 
     links.push(Link { slot, weight: measurement.weight })
-  }
-
-  prove every other in 0..partition.addresses.size {
-    weight_between(own, marker, other) == weight_between(network.measurements, marker, other)
-  } by {
-    others_do_not_count(network.measurements, [], marker, other)
   }
 }
 

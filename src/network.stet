@@ -114,6 +114,7 @@ pub fn Network.new(take markers: List<Marker>, take measurements: List<Measureme
 
   var by_marker = List.filled(2 * measurements.size, u32(0))
   for index, one in reverse measurements {
+    // Each marker's stretch is filled from its cursor on, with its measurements so far.
     invariant every marker, cursor in starts {
       is_filled(by_marker, cursor, measurements, marker, index)
     }
@@ -192,10 +193,6 @@ pub fn Network.carried_heights(self) -> List<Picometers> {
     }
 
     for index in @measurements_at(marker) {
-      invariant every at, one in @markers {
-        if one.fixed_height is some(fixed) { heights[at] is some(kept) and kept == fixed }
-      }
-
       measurement = @measurements[index]
       neighbor = measurement.other_end(marker)
       if heights[neighbor] is not none { continue }

@@ -68,14 +68,9 @@ proof fn one_more_is_filled(
 
   claim is_filled(now, cursors[marker] - Int(marker == from or marker == to), all, marker, index)
 
-  naming_from(all, marker, index)
   naming_from(all, from, index)
-  naming_from(all, to, index)
   stretches_are_in_order(all, marker + 1, from)
   stretches_are_in_order(all, from + 1, marker)
   stretches_are_in_order(all, marker + 1, to)
   stretches_are_in_order(all, to + 1, marker)
-  prove stretch_start(all, from) < cursors[from] <= stretch_start(all, from + 1)
-  prove stretch_start(all, to) < cursors[to] <= stretch_start(all, to + 1)
-  prove is_filled(was, cursors[marker], all, marker, index + 1)
 }

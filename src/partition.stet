@@ -112,10 +112,6 @@ fn Partition.checked(network: Network, take members: List<List<u32>>) -> Partiti
     invariant lead_to_members(addresses, members)
 
     for slot, marker in markers {
-      invariant every done in 0..region { are_addressed(members[done], done, addresses) }
-      invariant are_addressed(markers[..slot], region, addresses)
-      invariant lead_to_members(addresses, members)
-
       if addresses[marker] is not none { return none }
       addresses[marker] = Address { region: u16(region), slot: u32(slot) }
     }

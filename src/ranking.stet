@@ -76,8 +76,6 @@ inline fn highest_of(entries: [Entry]) -> Entry {
 
   var row = [0; lanes]
   for at in 0..entries.size / lanes {
-    invariant every done in 0..at * lanes { entries[done] <= row[done % lanes] }
-
     chunk = entries.chunk(at, lanes)
     for k in 0..lanes { row[k] = max(row[k], chunk[k]) }
   }

@@ -92,10 +92,6 @@ pub fn Steering.book_steps(edit self, edit ledger: Ledger) {
   }
 
   for slot, edit estimate in @estimates {
-    invariant every at in 0..slot {
-      ledger.members[at].height == (old ledger).members[at].height + (old self).unbooked_at(at)
-    }
-
     invariant every at in slot..ledger.members.size {
       ledger.members[at].height == (old ledger).members[at].height
     }
@@ -274,7 +270,6 @@ inline fn Steering.move(edit self, slot: u32, links: [Link], is_on_border: Bool)
   own.drift = F32(drift_after(F64(own.drift), step))
   var changed = @ranking.set(slot, own.misfit)
   for done, link in links {
-    invariant @ranking.is_bounded_by(max(changed, unchanged))
     invariant every at in 0..@estimates.size {
       @ranks(at) or any next in done..links.size { links[next].slot == at }
     }

@@ -1,11 +1,11 @@
 // The terms of the steering's claims.
 part of steering
 
-// This holds between any two adjustments.
 spec fn Steering.is_sound(self, ledger: Ledger) -> Bool {
   @withholds_no_mail(ledger) and @is_ranked()
 }
 
+// This holds between any two adjustments.
 pub spec fn Steering.is_ready(self, ledger: Ledger) -> Bool {
   @is_sound(ledger) and @has_found_worst()
 }

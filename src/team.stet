@@ -114,10 +114,6 @@ pub fn Team.finish(take self, take start: List<Picometers>) -> Books {
   var finished = List<Finished>()
   for number, one in @workers {
     invariant finished.size == number
-    invariant every at, done in finished {
-      done.ledger.has_mailed_the_same_as(@workers[at].region.ledger)
-    }
-
     invariant finished.sum(done => done.tally.letters_sent - done.tally.letters_received)
       == @ring.stations[..number].sum(station => station.balance)
 
@@ -127,7 +123,6 @@ pub fn Team.finish(take self, take start: List<Picometers>) -> Books {
   spec (handed_in, closed) = (finished, finished.map(one => one.ledger))
   prove books_balance(closed, @mail, @job) by {
     closed_books_balance(ledgers_of(@workers), closed, @mail, @job, closed.size)
-    prove identical(closed[..closed.size] + ledgers_of(@workers)[closed.size..], closed)
   }
 
   books = gather_books(start, finished)

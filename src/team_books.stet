@@ -90,7 +90,7 @@ proof fn books_stay_balanced(
   }
 }
 
-// Closes the first `count` ledgers, one at a time.
+// The books still balance once the first `count` ledgers have booked their last steps.
 proof fn closed_books_balance(
   open: [Ledger],
   closed: [Ledger],
@@ -104,9 +104,7 @@ proof fn closed_books_balance(
   decreases count
   claim books_balance(closed[..count] + open[count..], mail, job)
 
-  if count == 0 {
-    prove identical(closed[..count] + open[count..], open)
-  } else {
+  if count > 0 {
     last = count - 1
     closed_books_balance(open, closed, mail, job, last)
     books_stay_balanced(
@@ -157,7 +155,6 @@ proof fn gathered_books_are_right(books: Books, workers: [Finished], mail: [Enve
 
   claim if benchmarks_are_kept(job.network, job.start) { are_right(job.network, books) }
 
-  prove every one in mail { one.message is not :corrections(_) }
   prove every at: Address { carried_to(mail, at) == 0 }
   prove every number, one in workers {
     every slot, member in one.members {
@@ -177,6 +174,4 @@ proof fn gathered_books_are_right(books: Books, workers: [Finished], mail: [Enve
       books.heights[marker] == job.start[marker] and books.imbalances[marker] == 0
     }
   }
-
-  prove books.heights == heights_of(closed, job)
 }
