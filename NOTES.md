@@ -8,6 +8,9 @@
   markers between benchmarks, and folding mends that. It's off because it leaves the threads
   only the junctions to adjust, which isn't what SPEC.md describes. For the same reason no run starts from
   a direct solution of the equations, though that would be faster still.
+- Should the default tolerance shrink when a survey's lengths differ widely? SPEC.md calls a run settled by
+  its imbalances alone, and so does the program. But with lengths of both 1 m and 1,000 km, settled heights
+  can be millimeters from those of least squares (README.md has a case).
 
 ## Rules that must always hold
 1. No correction is lost or counted twice: once the mail is drained, each marker's imbalance is exactly

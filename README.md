@@ -45,7 +45,9 @@ A measurement's weight is the inverse of its length, which is 1000 m if it's lef
 | `--stats` | | Prints each thread's adjustments and mail on standard error |
 
 The tolerance is tiny because what's left at each marker adds up. On a line of 1,000 evenly spaced
-markers, 10 pm can leave the middle 0.001 mm off, and a micrometer could leave it 125 mm off.
+markers, 10 pm can leave the middle 0.001 mm off, and a micrometer could leave it 125 mm off. Uneven
+lengths magnify that, and slow a run down. A line of 1,000 markers that are 1 m apart, and hang on legs of
+1,000 km, settled 2.6 mm from its best heights. With `--fold-lines` it reached them.
 
 ## How it works
 A marker's *imbalance* is the weighted sum of its measurements' misfits, kept as an exact integer.
@@ -76,15 +78,33 @@ The time depends most on how far apart the benchmarks are. On four cores:
 about a quarter longer.
 
 ## What's proved, checked and tested
-**Proved:** the token's rules never announce quiet while a thread is busy or a letter is in transit,
-for any number of threads and any order of events (src/safra_proof.stet). That the threads follow those
-rules is only tested.
+**Proved,** of the real workers, for any network and number of threads, any order of turns, and mail that's
+delayed and reordered in any way (src/team.stet):
+- No correction is lost or counted twice. Once the mail is drained, each imbalance equals the value
+  recomputed from the measurements, and no worker has moved a benchmark.
+- No worker stops while another is at work or a correction is unsent or in transit. Until then there's
+  exactly one token. Once all is quiet, it says so within three laps (src/safra_proof.stet).
+- An outbox is emptied into at most one letter for each thread, with at most one correction for a marker
+  (src/ledger.stet).
+- The marker that's picked for each step has its region's worst estimated misfit, to 20 bits. Only one
+  whose estimate is at most 0.1% over the tolerance can be passed over (src/steering.stet).
 
-**Checked on every run,** before any height is printed: as many letters were received as sent, no
-benchmark has moved, and each imbalance equals the value recomputed from the measurements. If not, the
-program panics. The check itself is proved right, and so is the verdict: a run is called settled exactly
-when every recomputed imbalance is within tolerance (src/verdict.stet).
+**Where those proofs stop:**
+- The loop that carries mail between real threads is only tested (src/threads.stet).
+- That the estimates follow the exact imbalances is only tested, and so are the guards against rounding.
+  They decide which marker is worst and whether a worker is at work, but can't spoil the books.
+- That a run starts with each benchmark at its height is proved, except with `--fold-lines`.
+- They're about calls that return, so they don't rule out a panic, such as an overflow.
 
-**Only tested:** that runs end, pass that check and reach the least-squares heights, with mail delayed
-and reordered and on real threads; that the worst marker moves first and corrections are merged; that
-the waves die down; folding lines; and reading the survey and printing the results.
+**Checked on every run.** Before the threads start, each free marker has to be in one region, and each
+benchmark in none. Before any height is printed, as many letters have to be received as sent, no benchmark
+may have moved, each imbalance has to equal the recomputed one, and a run that isn't settled has to have
+a thread at its limit. If not, the program panics. These checks are proved to miss no breach.
+The verdict is proved too: a run is called settled exactly when every recomputed imbalance is within tolerance,
+and otherwise it counts just the markers that aren't (src/verdict.stet).
+
+**Only tested:** that runs end, that the waves die down and that the heights are those of least squares;
+folding lines; and reading the survey, printing the results and the exit code. The drawn networks have up to
+385 markers, lengths from 1 m to 1,000 km, and errors from a nanometer to 1,000 km. On those, a whole turn
+has to end where single steps do, each of which moves the marker that's worst by the exact books.
+test/full_size.py runs up to 40,000 markers on real threads.
