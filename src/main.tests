@@ -90,6 +90,13 @@ test "a file may have a byte order mark, Windows line endings and no last one" w
   })
 }
 
+test "a comment doesn't swallow a file whose lines end in CR alone" with scenarios {
+  with_tool(() => {
+    expect run_command("", input: "benchmark a 0\nlevel a b 1 # windy\rlevel a b 2\r")
+      == refusal("line 2: a line has to end with LF or CR LF")
+  })
+}
+
 test "bad input is refused" with scenarios {
   with_tool(() => {
     expect run_command("x") == refusal("\"x\": no such file or folder")
