@@ -11,6 +11,7 @@ const weight_of_one_meter = 1000 * weight_of_one_kilometer
 
 pub table Problem    | message: Str {
   not_utf8           | "the line isn't UTF-8"
+  stray_line_break   | "a line has to end with LF or CR LF"
   unknown_record     | "expected `benchmark NAME HEIGHT` or `level FROM TO RISE [LENGTH]`"
   bad_height         | "a height or a rise has to be from -1000000 to 1000000 m, with at most 12 decimals"
   bad_length         | "a length has to be from 1 to 1000000 m, with at most 12 decimals"

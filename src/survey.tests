@@ -12,6 +12,11 @@ test "a survey is read with its comments, blank lines and Windows line endings" 
   )
 }
 
+fn refusal_of(file: Str) -> InvalidLine? {
+  _ = parse(file) catch InvalidLine(e) { return e }
+  none
+}
+
 fn problem_in(line: Str) -> Problem? {
   _ = parse("benchmark a 0\n{line}\n") catch InvalidLine { line: 2, problem } { return problem }
   none
@@ -40,6 +45,37 @@ test "each measurement's line is remembered" (is_measurement: List<Bool>) {
   survey = parse(is_measurement.map(it => if it { "level a b 0" } else { "#" }).join("\n"))
   expect List.filled_by(survey.network.measurements.size, at => survey.line_of(at))
     == List.filled_by(is_measurement.size, at => at + 1).filter(line => is_measurement[line - 1])
+}
+
+// These are all of Unicode's line breaks, and what converting a file twice makes of them.
+table Ending | text: Str  | is_accepted: Bool {
+  lf         | "\n"       | true
+  cr_lf      | "\r\n"     | true
+  cr_cr_lf   | "\r\r\n"   | true
+  lf_cr      | "\n\r"     | true
+  new_page   | "\n\u{c}"  | true
+  cr         | "\r"       | false
+  line_tab   | "\u{b}"    | false
+  form_feed  | "\u{c}"    | false
+  next_line  | "\u{85}"   | false
+  line       | "\u{2028}" | false
+  paragraph  | "\u{2029}" | false
+}
+
+test "a survey is read whole or refused, however its lines end" (lines: List<(Bool, Ending)>) {
+  var file = ""
+  for (has_comment, ending) in lines {
+    file.add("level a b 1{if has_comment { " # windy" } else { "" }}{ending.text}")
+  }
+
+  file.add("level a b 1")
+  refusal = refusal_of(file)
+  if refusal is none {
+    expect parse(file).network.measurements.size == lines.size + 1
+  }
+
+  first_stray = lines.find_where(((_, ending)) => not ending.is_accepted)
+  expect refusal == first_stray.map(at => InvalidLine { line: at + 1, problem: :stray_line_break })
 }
 
 test "a number is read as Decimal reads it" (whole: u32, fraction: u64, places: u8) {
