@@ -34,6 +34,7 @@
 - Markers are listed in the order that the file first names them. Measurements are ranked by misfit
   over the root of their length, as printed, and then by line.
 - A name is one word of UTF-8, and case matters. A word that begins with `#` starts a comment.
+- A line ends with LF or CR LF. One with another kind of line break inside it, such as a lone CR, is refused.
 - A height or a rise is within 1,000,000 m of zero, and a length is from 1 to 1,000,000 m. Each has at
   most 12 decimals. These keep the integers in range.
 - A pair of markers may be measured any number of times, in either direction.

@@ -103,8 +103,13 @@ fn Reader.add_measurement(edit self, start: Str, end: Str, rise: Str, length: St
   @measurements.push(Measurement { from, to, rise: parse_height(rise), weight })
 }
 
+// An editor may show a new line after one of these, which a comment would otherwise swallow.
+fn is_line_break(char: Char) -> Bool { char is '\n'..='\r' | '\u{85}' | '\u{2028}' | '\u{2029}' }
+
 fn Reader.add_record(edit self, bytes: [u8]) {
   text = bytes.utf8() else fail Problem.not_utf8
+  if text.trim().chars.any(is_line_break) { fail Problem.stray_line_break }
+
   var words: [Str; 5] = [""; 5], count = 0
   for word in text.words() {
     if word.starts_with("#") { break }
