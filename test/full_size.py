@@ -77,6 +77,13 @@ climb = "".join(f"level {n} {n + 1} 1000000 1\nlevel 0 {n + 1} -1000000 1000000\
 steep = "benchmark 0 1000000\n" + climb
 assert run(steep, "--threads 3") == run(steep, "--fold-lines")
 
+# Enough of them would, though each line is in range, so that survey is refused.
+cliffs = "".join(f"level u{n} u{n + 1} 1000000\nlevel d{n} d{n + 1} -1000000\n" for n in range(30_000))
+chasm = "benchmark u0 0\nbenchmark d0 0\n" + cliffs + "level u30000 d30000 0 1\n" * 30_000
+refused = subprocess.run(os.environ["PROGRAM"], input=chasm, capture_output=True, text=True, timeout=240)
+assert (refused.returncode, refused.stdout) == (2, ""), refused.stderr
+assert refused.stderr == "level: the survey's rises and weights add up to too much for exact sums\n"
+
 
 def expect_agreement(survey, options, other_options):
     """The best heights aren't known here, and one that's near a half may print either way."""
