@@ -5,8 +5,10 @@ part network_proof
 // along a line of markers, by the square of their number.
 pub type Picometers = i128
 
+pub const largest_reading = 1_000_000_000_000_000_000
+
 // A height or a rise as a survey gives it, in picometers.
-pub type Reading = Int where -1_000_000_000_000_000_000 <= it <= 1_000_000_000_000_000_000
+pub type Reading = Int where -largest_reading <= it <= largest_reading
 
 // How much a measurement counts. It's inversely proportional to the length that was leveled.
 pub type Weight = Int where it >= 1

@@ -1,5 +1,6 @@
 // Reads a survey's file, whose format is in README.md.
 import io
+import ./capacity
 import ./names { Names, Register }
 import ./network { Marker, Measurement, Network, Reading, Weight, weight_of_one_kilometer }
 
@@ -26,6 +27,7 @@ type Jump { measurement: Size, line: Size }
 
 // Markers are numbered in the order that the file first names them.
 pub type Survey { pub readonly network: Network, pub readonly names: Names, jumps: List<Jump> }
+  claim capacity.has_room_for(@network)
 
 type Reader {
   markers: List<Marker> = [],
