@@ -36,7 +36,9 @@
 - A name is one word of UTF-8, and case matters. A word that begins with `#` starts a comment.
 - A line ends with LF or CR LF. One with another kind of line break inside it, such as a lone CR, is refused.
 - A height or a rise is within 1,000,000 m of zero, and a length is from 1 to 1,000,000 m. Each has at
-  most 12 decimals. These keep the integers in range.
-- A pair of markers may be measured any number of times, in either direction.
+  most 12 decimals.
+- To keep the integers in range, a survey's span is at most 10^12 m. That's the sizes of all its rises, plus
+  2,000,000 m. At each marker, the span over each measurement's length adds up to at most 10^13.
+- A pair of markers may be measured again and again, in either direction.
 - These are refused: an empty survey, a benchmark that's given twice, a measurement from a marker to
   itself, and a marker that no measurements tie to a benchmark.

@@ -7,7 +7,7 @@ import ./adjustment { Outcome, Settings }
 import ./folding
 import ./network { Network, Picometers, Tolerance, Unanchored }
 import ./report
-import ./survey { InvalidLine }
+import ./survey { InvalidLine, OverCapacity }
 import ./threads { ThreadCount }
 
 // With fewer markers than this, a thread spends longer waiting for mail than it saves.
@@ -84,6 +84,7 @@ fn main() -> u8 {
     stop(:bad_input, match failure {
       io.Error(e) => "{e}"
       InvalidLine(e) => "line {e.line}: {e.problem.message}"
+      OverCapacity(_) => "the survey's rises and weights add up to too much for exact sums"
       EmptySurvey(_) => "the survey is empty"
     })
   }

@@ -22,6 +22,9 @@ pub table Problem    | message: Str {
 
 pub data InvalidLine { line: Size, problem: Problem }
 
+// Each line is in range, but together they could overflow a sum.
+pub data OverCapacity {}
+
 // From this measurement until the next jump, each is on the line after the one before.
 type Jump { measurement: Size, line: Size }
 
@@ -137,7 +140,9 @@ fn Reader.add_line(edit self, bytes: [u8]) {
 fn Reader.finish(take self) -> Survey {
   Reader { markers, measurements, register, jumps, .. } = take self
   names = register.into_names()
-  Survey { network: Network.new(markers, measurements), names, jumps }
+  network = Network.new(markers, measurements)
+  if not capacity.has_room_for(network) { fail OverCapacity {} }
+  Survey { network, names, jumps }
 }
 
 // Holds only a piece of the file at a time.
