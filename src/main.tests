@@ -127,3 +127,34 @@ test "--stats reports the threads' work on standard error" with scenarios {
     expect run_command("--stats --limit 3", input: small_loop).stderr == expected
   })
 }
+
+// Returns one column of what --stats printed, with a number for each thread.
+fn stats_column(result: CommandResult, column: Size) -> List<Int> {
+  result.stderr.lines()
+    .filter(line => line.starts_with(" "))
+    .filter_map(line => line.words().get(column)?.replace(",", "").to_int())
+}
+
+// A line of markers from one benchmark, whose legs are each leveled twice and don't agree.
+fn long_line(markers: Size) -> Text {
+  legs = List.filled_by(markers - 1, at => "level {at} {at + 1} 0\nlevel {at} {at + 1} {at % 7}\n")
+  "benchmark 0 0\n" + legs.join("")
+}
+
+test "--threads says how many threads work, and --limit how much each may do" with scenarios {
+  (threads, limit) = (each(1, 2, 5), each(1, 100))
+  with_tool(() => {
+    result = run_command("--stats --threads {threads} --limit {limit}", input: long_line(200))
+    expect stats_column(result, 1) == List.filled(threads, limit)
+  })
+}
+
+test "a run that's folded first exits by its own verdict" with scenarios {
+  pairs = ["a b", "a c", "a d", "b c", "b d", "c line", "line d"]
+  input = "benchmark a 0\n" + pairs.map(pair => "level {pair} 1\n").join("")
+  (limit, exit_code, verdict) = each((1, 1, "NOT SETTLED"), (1000, 0, "Settled"))
+  with_tool(() => {
+    result = run_command("--fold-lines --limit {limit}", input: input)
+    expect result.exit_code == exit_code and result.stdout.starts_with(verdict)
+  })
+}

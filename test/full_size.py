@@ -114,6 +114,25 @@ assert run(uneven[0], "--tolerance 1 --threads 3 --limit 50000")[:2] == (1, "NOT
 less_uneven = polders(side=5, markers_per_line=3, benchmark_count=40, lengths=lengths[:5])
 expect_settled(less_uneven, "--tolerance 1 --threads 3")
 
+
+def tallies(survey, options):
+    """Returns each thread's row of --stats, as on a machine with four cores."""
+    command = [os.environ["PROGRAM"], "--stats", *options.split()]
+    env = {**os.environ, "STET_CORES": "4"}
+    done = subprocess.run(command, input=survey, capture_output=True, text=True, timeout=240, env=env)
+    rows = [row for row in done.stderr.replace(",", "").splitlines() if row.startswith(" ")]
+    return [[int(count) for count in row.split()] for row in rows]
+
+
+# By default there's a thread for each 250 markers, up to one for each core.
+for markers, threads in [(499, 1), (500, 2), (999, 3), (5000, 4)]:
+    assert len(tallies(districts.ring(random, markers), "--limit 0")) == threads, markers
+
+# Merging keeps traffic small. These threads are never idle, so the bound holds for any schedule.
+busy = tallies(districts.grid(random), "--limit 100000")
+assert [adjustments for _, adjustments, *_ in busy] == [100_000] * 4, busy
+assert all(0 < letters_sent <= 400 for *_, letters_sent, _ in busy), busy
+
 # A run whose heights were lost doesn't exit as a settled one does.
 if os.path.exists("/dev/full"):
     with open("/dev/full", "w") as full:
