@@ -1,7 +1,7 @@
 // Runs each worker on a thread of its own. The threads share nothing but their mailboxes.
 import cores
 import tasks
-import ./worker { Finished, Message, Worker }
+import ./worker { Envelope, Finished, Message, Worker }
 
 // This is the most that the runtime can start.
 pub type ThreadCount = Int where 1 <= it <= 256
@@ -38,16 +38,48 @@ Mailbox is Mail {
   fn take_finished(edit self, _thread: Int) -> Finished? { @finished.take() }
 }
 
+fn receive_all(edit own: Worker, take messages: List<Message>) {
+  claim before Worker.receive(_, message) { messages.get(Worker.receive.calls.size) == message }
+  claim Worker.receive.calls.size == messages.size
+
+  for message in take messages { own.receive(message) }
+}
+
+fn post_all(take mail: List<Envelope>) {
+  claim Mail.post.calls.map(call => (call.args.thread, call.args.message))
+    == mail.map(envelope => (Int(envelope.to), envelope.message))
+
+  for envelope in take mail { Mail.post(envelope.to, envelope.message) }
+}
+
 fn work_until_stopped(edit own: Worker, thread: Int, bell: tasks.Notify) {
   claim own.has_stopped
 
-  loop {
-    for message in take Mail.collect(thread) { own.receive(message) }
-    if own.has_stopped { return }
-    for envelope in take own.take_turn(own.turn_length()) {
-      Mail.post(envelope.to, envelope.message)
-    }
+  // All that's collected from the thread's own mailbox reaches its worker, once.
+  claim before Mail.collect(mailbox) { mailbox == thread }
+  claim before receive_all(_, messages) {
+    last Mail.collect returned collected
+      and messages == collected
+      and Mail.collect.calls.size == receive_all.calls.size + 1
+  }
 
+  claim receive_all.calls.size == Mail.collect.calls.size
+  claim never uses Worker.receive except [receive_all]
+
+  // All that the worker writes is posted, once.
+  claim before post_all(mail) {
+    last Worker.take_turn returned written
+      and mail == written
+      and Worker.take_turn.calls.size == post_all.calls.size + 1
+  }
+
+  claim post_all.calls.size == Worker.take_turn.calls.size
+  claim never uses Mail.post except [post_all]
+
+  loop {
+    receive_all(edit own, Mail.collect(thread))
+    if own.has_stopped { return }
+    post_all(own.take_turn(own.turn_length()))
     if own.is_idle() and not bell.wait_until(() => Mail.has_mail(thread)) {
       panic("nothing cancels a run")
     }
