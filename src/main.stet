@@ -60,6 +60,13 @@ fn stop(exit: Exit, message: Str) -> u8 {
 }
 
 fn adjust_and_print(options: Options) -> u8 {
+  // A script can trust an exit code of 0.
+  claim if succeeds and result == 0 {
+    last adjustment.run returned judged
+      and judged.verdict is :settled
+      and io.write_stdout returned _
+  }
+
   surveyed = survey.read_from(io.reader_or_stdin(options.file?.path()))
   network = surveyed.network
   if network.markers.is_empty() { fail EmptySurvey {} }

@@ -17,6 +17,8 @@ pub fn Region.size(self) -> Size { @ledger.members.size }
 
 pub fn Region.is_within_tolerance(self) -> Bool { @steering.is_within_tolerance }
 
+pub spec fn Region.may_rest(self) -> Bool { @steering.may_rest() }
+
 // Adjusts the worst marker up to `most` times, and returns how many times it did.
 pub fn Region.adjust(edit self, most: Size) -> Size { @steering.adjust(edit @ledger, most) }
 

@@ -192,7 +192,7 @@ pub fn Steering.adjust(edit self, edit ledger: Ledger, most: Size) -> Size {
 
 // Makes at least one adjustment, and stops early if the next one has to be left to `find_worst`.
 simd fn Steering.adjust_while_sure(edit self, edit ledger: Ledger, most: Size) -> Size {
-  proved require @is_ready(ledger)
+  proved require @is_ready(ledger), not @is_within_tolerance
   claim @is_sound(ledger)
   claim result <= most
 

@@ -7,7 +7,7 @@ spec fn Steering.is_sound(self, ledger: Ledger) -> Bool {
 
 // This holds between any two adjustments.
 pub spec fn Steering.is_ready(self, ledger: Ledger) -> Bool {
-  @is_sound(ledger) and @has_found_worst()
+  @is_sound(ledger) and @has_found_worst() and if @is_within_tolerance { @may_rest() }
 }
 
 // Only steps that owe nothing to another region are ever left unbooked.
@@ -34,7 +34,7 @@ spec fn Steering.ranks(self, slot: Int) -> Bool {
 }
 
 spec fn Steering.is_surely_too_large(self, misfit: F64) -> Bool {
-  misfit.abs() > F64(@tolerance) * doubt
+  misfit.abs() > F64(@tolerance) * 1.001
 }
 
 spec fn Steering.is_ranked(self) -> Bool {
@@ -46,6 +46,13 @@ spec fn Steering.is_ranked(self) -> Bool {
 spec fn Steering.has_found_worst(self) -> Bool {
   @worst == 0
     or (item_of(@worst) < @ranking.items.size and @ranking.items[item_of(@worst)] == @worst)
+}
+
+// The ranking is empty, or its worst estimate is too far below the tolerance to be in doubt.
+pub spec fn Steering.may_rest(self) -> Bool {
+  @worst == 0
+    or (@estimates.get(item_of(@worst)) is some(worst)
+      and worst.misfit.abs() < F64(@tolerance) / 1.001)
 }
 
 // No marker that's surely out of tolerance has a larger estimate, in the bits that are compared.

@@ -73,7 +73,11 @@ fn Worker.is_at_limit(self) -> Bool { @tally.adjustments >= @limit }
 
 // A worker at its limit stays idle. It still takes in mail and passes the token, so that run ends
 // just as a settled one does, with its mail drained.
-pub fn Worker.is_idle(self) -> Bool { @is_at_limit() or @region.is_within_tolerance() }
+pub fn Worker.is_idle(self) -> Bool {
+  claim if result { @tally.adjustments == @limit or @region.may_rest() }
+
+  @is_at_limit() or @region.is_within_tolerance()
+}
 
 pub fn Worker.receive(edit self, take message: Message) {
   claim every at: Address {
