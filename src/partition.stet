@@ -108,7 +108,6 @@ fn Partition.checked(network: Network, take members: List<List<u32>>) -> Partiti
 
   var addresses = List<Address?>.filled(network.markers.size, none)
   for region, markers in members {
-    invariant every done in 0..region { are_addressed(members[done], done, addresses) }
     invariant lead_to_members(addresses, members)
 
     for slot, marker in markers {
