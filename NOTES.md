@@ -4,13 +4,18 @@
 - SPEC.md doesn't define an imbalance. Here it's the weighted sum of a marker's misfits, so that the
   heights are those of least squares when all imbalances are zero. A benchmark has none.
 - SPEC.md doesn't say what a run's "limit" is. Here it's the most adjustments that one thread may make.
-- Should `--fold-lines` be the default? The method in SPEC.md reaches the limit on a line of 20,000
-  markers between benchmarks, and folding mends that. It's off because it leaves the threads
+  Should there be a limit on time too? With more threads than cores, 1% of the default can take over a minute.
+- Should `--fold-lines` be the default? The method in SPEC.md can reach the limit on an ordinary survey of
+  600 markers (README.md has three cases), and folding mends that. It's off because it leaves the threads
   only the junctions to adjust, which isn't what SPEC.md describes. For the same reason no run starts from
   a direct solution of the equations, though that would be faster still.
 - Should the default tolerance shrink when a survey's lengths differ widely? SPEC.md calls a run settled by
   its imbalances alone, and so does the program. But with lengths of both 1 m and 1,000 km, settled heights
-  can be millimeters from those of least squares (README.md has a case).
+  can be over a centimeter from those of least squares (README.md has a case).
+- Should names that look alike be refused? Here they're compared by their bytes. So a no-break space after a
+  name, or another encoding of its accent, makes a second marker, and the loop through it shows no misfit.
+- Will surveys come from people who aren't trusted? Nothing here allows for that. Every row is padded to the
+  longest name, so a file of 360 KB can print 1 GB, and 60,000 names that are picked to collide take 3 s to read.
 
 ## Rules that must always hold
 1. No correction is lost or counted twice: once the mail is drained, each marker's imbalance is exactly
@@ -39,6 +44,7 @@
   most 12 decimals.
 - To keep the integers in range, a survey's span is at most 10^12 m. That's the sizes of all its rises, plus
   2,000,000 m. At each marker, the span over each measurement's length adds up to at most 10^13.
+- A weight is 10^11 over the length in meters, rounded down. That's right to five digits at 1,000 km.
 - A pair of markers may be measured again and again, in either direction.
 - These are refused: an empty survey, a benchmark that's given twice, a measurement from a marker to
   itself, and a marker that no measurements tie to a benchmark.

@@ -39,15 +39,15 @@ A measurement's weight is the inverse of its length, which is 1000 m if it's lef
 |-|-|-|
 | `--threads N` | one per 250 markers, up to one per core | From 1 to 256 |
 | `--tolerance N` | 10 | The weighted mean misfit that a settled marker may have, in picometers |
-| `--limit N` | 500000000 | The most adjustments that one thread may make, by default 15 to 25 s of work |
+| `--limit N` | 500000000 | The most adjustments that one thread may make. The default takes 15 to 30 s, or far longer if the threads mostly wait for mail |
 | `--worst N` | 10 | How many measurements to list |
 | `--fold-lines` | | Settles the junctions alone first, and starts from their heights |
 | `--stats` | | Prints each thread's adjustments and mail on standard error |
 
 The tolerance is tiny because what's left at each marker adds up. On a line of 1,000 evenly spaced
 markers, 10 pm can leave the middle 0.001 mm off, and a micrometer could leave it 125 mm off. Uneven
-lengths magnify that, and slow a run down. A line of 1,000 markers that are 1 m apart, and hang on legs of
-1,000 km, settled 2.6 mm from its best heights. With `--fold-lines` it reached them.
+lengths magnify that, and slow a run down. A line of 5,000 markers that are 1 m apart, and hang on legs of
+1,000 km, settled 15 mm from its best heights. With `--fold-lines` it reached them.
 
 ## How it works
 A marker's *imbalance* is the weighted sum of its measurements' misfits, kept as an exact integer.
@@ -62,7 +62,7 @@ takes 4 to 25 times fewer of them than a fixed overshoot on the first three netw
 (src/pace.stet). And the worst marker is picked from floating-point estimates, while its whole steps are
 booked in batches (src/steering.stet, src/ranking.stet).
 
-The time depends most on how far apart the benchmarks are. On four cores:
+The time depends most on how far apart the benchmarks are, and how uneven the lengths. On four cores:
 
 | Network | Markers | Benchmarks | Memory | Time |
 |-|-:|-:|-:|-|
@@ -73,6 +73,8 @@ The time depends most on how far apart the benchmarks are. On four cores:
 | A grid | 1,000,000 | 50,000 | 290 MB | 3.9 s |
 | A ring dike | 3,000 | 1 | 4 MB | 0.9 s, or 5 ms with `--fold-lines` |
 | A ring dike | 20,000 | 1 | 9 MB | reaches the limit in 16 s, or settles in 12 ms with `--fold-lines` |
+| A ring dike with two markers, 2 m apart, at each kilometer | 600 | 1 | | reaches the limit in 13 s, or settles in 6 s on one thread, or at once with `--fold-lines` |
+| Spurs of 30 m from one marker, 1 km from the benchmark | 4,000 | 1 | | reaches the limit in 27 s, or settles in 3 ms with `--fold-lines` |
 
 `python3 test/districts.py FOLDER` writes the first three. These times are with AVX-512, and AVX2 takes
 about a quarter longer.
@@ -87,24 +89,28 @@ delayed and reordered in any way (src/team.stet):
 - An outbox is emptied into at most one letter for each thread, with at most one correction for a marker
   (src/ledger.stet).
 - The marker that's picked for each step has its region's worst estimated misfit, to 20 bits. Only one
-  whose estimate is at most 0.1% over the tolerance can be passed over (src/steering.stet).
+  whose estimate is at most 0.1% over the tolerance can be passed over (src/steering.stet). A worker
+  only rests at its limit, or when the worst estimate that it hasn't passed over is under the tolerance.
 
 **Where those proofs stop:**
-- The loop that carries mail between real threads is only tested (src/threads.stet).
+- A thread is proved to post each of its worker's envelopes once, to the mailbox that it's for, and to hand
+  its worker each message that it collects. That a waiting thread is woken is only tested (src/threads.stet).
 - That the estimates follow the exact imbalances is only tested, and so are the guards against rounding.
   They decide which marker is worst and whether a worker is at work, but can't spoil the books.
 - That a run starts with each benchmark at its height is proved, except with `--fold-lines`.
-- They're about calls that return, so they don't rule out a panic, such as an overflow.
+- They're about calls that return, so they don't rule out a panic, such as an overflow. A survey is
+  refused unless it's within the bounds in src/capacity.stet. That those leave room enough is only tested.
 
 **Checked on every run.** Before the threads start, each free marker has to be in one region, and each
 benchmark in none. Before any height is printed, as many letters have to be received as sent, no benchmark
 may have moved, each imbalance has to equal the recomputed one, and a run that isn't settled has to have
 a thread at its limit. If not, the program panics. These checks are proved to miss no breach.
 The verdict is proved too: a run is called settled exactly when every recomputed imbalance is within tolerance,
-and otherwise it counts just the markers that aren't (src/verdict.stet).
+and otherwise it counts just the markers that aren't (src/verdict.stet). A run only exits with 0 if it's
+settled and its output was written.
 
 **Only tested:** that runs end, that the waves die down and that the heights are those of least squares;
-folding lines; and reading the survey, printing the results and the exit code. The drawn networks have up to
+folding lines; and reading the survey, printing the results and the other exit codes. The drawn networks have up to
 385 markers, lengths from 1 m to 1,000 km, and errors from a nanometer to 1,000 km. On those, a whole turn
 has to end where single steps do, each of which moves the marker that's worst by the exact books.
 test/full_size.py runs up to 40,000 markers on real threads.
