@@ -1,38 +1,33 @@
 # Notes
 
 ## Open questions
-- SPEC.md doesn't define an imbalance. Here it's the weighted sum of a marker's misfits, so that the
-  heights are those of least squares when all imbalances are zero. A benchmark has none.
-- SPEC.md doesn't say what a run's "limit" is. Here it's the most adjustments that one thread may make.
-  Should there be a limit on time too? With more threads than cores, 1% of the default can take over a minute.
-- Should `--fold-lines` be the default? The method in SPEC.md can reach the limit on an ordinary survey of
-  600 markers (README.md has three cases), and folding mends that. It's off because it leaves the threads
-  only the junctions to adjust, which isn't what SPEC.md describes. For the same reason no run starts from
-  a direct solution of the equations, though that would be faster still.
-- Should the default tolerance shrink when a survey's lengths differ widely? SPEC.md calls a run settled by
-  its imbalances alone, and so does the program. But with lengths of both 1 m and 1,000 km, settled heights
-  can be over a centimeter from those of least squares (README.md has a case).
 - Should names that look alike be refused? Here they're compared by their bytes. So a no-break space after a
   name, or another encoding of its accent, makes a second marker, and the loop through it shows no misfit.
-- Will surveys come from people who aren't trusted? Nothing here allows for that. Every row is padded to the
-  longest name, so a file of 360 KB can print 1 GB, and 60,000 names that are picked to collide take 3 s to read.
 
 ## Rules that must always hold
 1. No correction is lost or counted twice: once the mail is drained, each marker's imbalance is exactly
    what the measurements give for the adjusted heights.
-2. A benchmark never moves.
-3. A run is called settled only if every imbalance is within tolerance. Otherwise it reports its limit.
+2. A benchmark never moves, folded or not.
+3. A run is called settled only if every marker of the whole survey is within tolerance, folded or not.
+   Otherwise it reports its limit.
 4. A run never ends while a thread is at work or a correction is in transit, and it does end once all
    are quiet.
 5. A thread adjusts its worst marker first, and one letter holds at most one correction for a marker.
 
 ## Other rules
+- An imbalance is that of weighted least squares: the weighted sum of a marker's misfits. A benchmark has none.
+- The limit counts one thread's adjustments. There's no limit on time.
+- The default tolerance is the same whatever a survey's lengths are.
 - The worst marker has the largest imbalance for its total weight. Two that agree to six digits may tie.
 - A step may go far past the height that would balance its marker, so the heights of a run that's
   stopped at its limit aren't each closer than they were a moment before.
 - A thread at its limit stops adjusting, and the others go on until they're quiet or at theirs. The
   heights are still printed, below NOT SETTLED.
-- `--fold-lines` makes two runs. Each has the full limit and its own `--stats` table.
+- Lines are folded unless `--no-fold` is given. That makes two runs, however little there is to fold, and each
+  has the full limit and its own `--stats` table. No run starts from a direct solution of the junctions' equations.
+- A mesh with little to fold takes about the same time and memory, folded or not.
+- `--fold-lines` with `--no-fold` is refused, by a message that names both.
+- The advice after an unsettled run names only `--limit`.
 - There are never more threads than free markers, and always at least one.
 - Lengths print to 0.01 mm, with halves rounded away from zero. Runs on several threads end at slightly
   different heights, so a value that's near a half may print either way.
@@ -48,3 +43,4 @@
 - A pair of markers may be measured again and again, in either direction.
 - These are refused: an empty survey, a benchmark that's given twice, a measurement from a marker to
   itself, and a marker that no measurements tie to a benchmark.
+- Surveys come from trusted people, so nothing guards against one that's made to be slow or to print a lot.
