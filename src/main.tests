@@ -115,6 +115,14 @@ test "bad input is refused" with scenarios {
   })
 }
 
+test "a loop with no benchmark is refused by its first marker" with scenarios {
+  options = each("", "--fold-lines")
+  with_tool(() => {
+    expect run_command(options, input: "benchmark a 0\nlevel b c 1\nlevel c d 1\nlevel d b -2\n")
+      == refusal("no measurements tie b to a benchmark")
+  })
+}
+
 test "--stats reports the threads' work on standard error" with scenarios {
   expected = """
     thread  adjustments  corrections sent  letters sent  letters received
