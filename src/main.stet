@@ -48,6 +48,9 @@ fn adjust(network: Network, take start: List<Picometers>, options: Options) -> O
 }
 
 fn starting_heights(network: Network, options: Options) -> List<Picometers> {
+  // Only the survey as it was given can be refused, so folding has no say in that.
+  claim fails == (Network.carried_heights(network) failed _)
+
   if not options.fold_lines { return network.carried_heights() }
 
   // The junctions needn't settle, since the verdict comes from the run on the whole network.

@@ -123,6 +123,40 @@ test "a loop with no benchmark is refused by its first marker" with scenarios {
   })
 }
 
+type Place = Int where 0 <= it < 12
+
+// Returns the first marker in the legs that no chain of them ties to a benchmark.
+fn first_untied(legs: [(Place, Place)], benchmarks: Set<Place>) -> Place? {
+  var tied = copy benchmarks
+  for _ in legs {
+    for (from, to) in legs {
+      if tied.has(from) or tied.has(to) { tied.extend([from, to]) }
+    }
+  }
+
+  // A leg's ends are both tied, or else neither is.
+  legs.map(((from, _)) => from).first_where(name => not tied.has(name))
+}
+
+test "a survey is refused by the first marker that isn't tied, folded or not" (
+  pairs: List<(Place, Place)>,
+  benchmarks: Set<Place>,
+) with scenarios {
+  legs = pairs.filter(((from, to)) => from != to)
+  input = legs.map(((from, to)) => "level {from} {to} 1\n").join("")
+    + benchmarks.map(name => "benchmark {name} 0\n").join("")
+    + "benchmark apart 0\n"
+  options = each("", "--fold-lines")
+  with_tool(() => {
+    result = run_command(options, input: input)
+    if first_untied(legs, benchmarks) is some(name) {
+      expect result == refusal("no measurements tie {name} to a benchmark")
+    } else {
+      expect result.exit_code == 0
+    }
+  })
+}
+
 test "--stats reports the threads' work on standard error" with scenarios {
   expected = """
     thread  adjustments  corrections sent  letters sent  letters received
