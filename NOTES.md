@@ -13,6 +13,7 @@
 4. A run never ends while a thread is at work or a correction is in transit, and it does end once all
    are quiet.
 5. A thread adjusts its worst marker first, and one letter holds at most one correction for a marker.
+6. Folding never changes whether a survey is refused, or the message.
 
 ## Other rules
 - An imbalance is that of weighted least squares: the weighted sum of a marker's misfits. A benchmark has none.
@@ -42,5 +43,5 @@
 - A weight is 10^11 over the length in meters, rounded down. That's right to five digits at 1,000 km.
 - A pair of markers may be measured again and again, in either direction.
 - These are refused: an empty survey, a benchmark that's given twice, a measurement from a marker to
-  itself, and a marker that no measurements tie to a benchmark.
+  itself, and a marker that no measurements tie to a benchmark. Of those, the one that the file names first is named.
 - Surveys come from trusted people, so nothing guards against one that's made to be slow or to print a lot.

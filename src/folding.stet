@@ -3,7 +3,7 @@
 // An error creeps along a line of n markers in about n^3 adjustments. Surveyors avoid that by
 // folding each line into one measurement, adjusting the junctions, and then sharing out each line's
 // misfit by length. A mistake here could only make a run slower, since it just picks the start.
-import ./network { Marker, Measurement, Network, Picometers, Unanchored }
+import ./network { Marker, Measurement, Network, Picometers }
 
 // A tie's weight is this much finer than a measurement's, so that rounding doesn't add up in a
 // line.
@@ -93,9 +93,9 @@ pub fn fold(network: Network) -> Folded {
   Folded { junctions: Network.new(junctions, measurements), kept: numbers.keys(), removed }
 }
 
-// Returns the junctions' first heights. A failure has the marker's number in the whole network.
+// Returns the junctions' first heights. The whole network has to be tied to its benchmarks.
 pub fn Folded.carried_heights(self) -> List<Picometers> {
-  @junctions.carried_heights() catch Unanchored(e) { fail Unanchored { marker: @kept[e.marker] } }
+  @junctions.carried_heights() catch _ { panic("folding unties no marker") }
 }
 
 // Returns a height for every marker of the whole network, given those of the junctions.

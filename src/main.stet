@@ -53,6 +53,8 @@ fn starting_heights(network: Network, options: Options) -> List<Picometers> {
 
   if not options.fold_lines { return network.carried_heights() }
 
+  _ = network.carried_heights()  // This fails at the first marker that isn't tied.
+
   // The junctions needn't settle, since the verdict comes from the run on the whole network.
   folded = folding.fold(network)
   folded.unfold(adjust(folded.junctions, folded.carried_heights(), options).heights)
