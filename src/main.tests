@@ -97,6 +97,44 @@ test "a comment doesn't swallow a file whose lines end in CR alone" with scenari
   })
 }
 
+test "an invisible character doesn't make a second marker" with scenarios {
+  with_tool(() => {
+    expect run_command(
+      "",
+      input: "benchmark A 0\nlevel A B 1\nlevel B\u{a0} C 1\nlevel C A -2.030\n",
+    ) == refusal("line 3: a name can't hold an invisible character")
+    expect run_command(
+      "",
+      input: "benchmark A 0\nlevel A B 1\nlevel B C 1\nbenchmark \u{200b}B 1.02\n",
+    ) == refusal("line 4: a name can't hold an invisible character")
+  })
+}
+
+test "a name may have an accent, and a comment an invisible character" with scenarios {
+  input = """
+    benchmark Café 1.5  # 10\u{a0}km from the sluice
+    level Café B 1.000 500
+    level B Café -1.004 1500
+
+    """
+  stdout = """
+    Settled: every imbalance is within 10 pm, and no correction is in transit.
+
+    marker  height (m)
+    Café       1.50000  fixed
+    B          2.50100
+
+    Measurements that fit worst:
+    line  from  to    measured (m)  misfit (mm)  mm/sqrt(km)
+       3  B     Café      -1.00400        -3.00         2.45
+       2  Café  B          1.00000        -1.00         1.41
+
+    """
+  with_tool(() => {
+    expect run_command("--fold-lines", input: input) == CommandResult { stdout }
+  })
+}
+
 test "bad input is refused" with scenarios {
   with_tool(() => {
     expect run_command("x") == refusal("\"x\": no such file or folder")
