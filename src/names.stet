@@ -1,6 +1,16 @@
 // The markers' names, kept end to end in one text.
 
 pub type Names { text: Text = "", bounds: List<Size> = [0] }
+  claim every code in utf8_chars(@text) { not is_barred(code) }
+
+// No name may hold one of these code points, since it could then print just as another does.
+spec fn is_barred(code: Int) -> Bool {
+  0 <= code <= 0x1f
+    or 0x7f <= code <= 0xa0
+    or 0x2000 <= code <= 0x200f
+    or 0x202a <= code <= 0x202f
+    or [0xad, 0x1680, 0x205f, 0x2060, 0x3000, 0xfeff].has(code)
+}
 
 // Numbers names in the order that they first come. `cells` is a hash table with linear probing,
 // whose size is a power of two. A cell holds a name's number plus one, or zero if it's free.

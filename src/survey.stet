@@ -10,14 +10,15 @@ const picometers_per_meter = 1_000_000_000_000
 const picometers_per_digit: List<Int> = List.filled_by(13, places => 10.pow(12 - places))
 const weight_of_one_meter = 1000 * weight_of_one_kilometer
 
-pub table Problem    | message: Str {
-  not_utf8           | "the line isn't UTF-8"
-  stray_line_break   | "a line has to end with LF or CR LF"
-  unknown_record     | "expected `benchmark NAME HEIGHT` or `level FROM TO RISE [LENGTH]`"
-  bad_height         | "a height or a rise has to be from -1000000 to 1000000 m, with at most 12 decimals"
-  bad_length         | "a length has to be from 1 to 1000000 m, with at most 12 decimals"
-  same_marker        | "a measurement needs two different markers"
-  repeated_benchmark | "that benchmark already has a height"
+pub table Problem     | message: Str {
+  not_utf8            | "the line isn't UTF-8"
+  stray_line_break    | "a line has to end with LF or CR LF"
+  unknown_record      | "expected `benchmark NAME HEIGHT` or `level FROM TO RISE [LENGTH]`"
+  invisible_character | "a name can't hold an invisible character"
+  bad_height          | "a height or a rise has to be from -1000000 to 1000000 m, with at most 12 decimals"
+  bad_length          | "a length has to be from 1 to 1000000 m, with at most 12 decimals"
+  same_marker         | "a measurement needs two different markers"
+  repeated_benchmark  | "that benchmark already has a height"
 }
 
 pub data InvalidLine { line: Size, problem: Problem }

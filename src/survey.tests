@@ -78,6 +78,47 @@ test "a survey is read whole or refused, however its lines end" (lines: List<(Bo
   expect refusal == first_stray.map(at => InvalidLine { line: at + 1, problem: :stray_line_break })
 }
 
+// The first and last of each run of characters that a name can't hold.
+const invisible_runs: List<(Int, Int)> = [
+  (0, 0x1f),
+  (0x7f, 0xa0),
+  (0xad, 0xad),
+  (0x1680, 0x1680),
+  (0x2000, 0x200f),
+  (0x202a, 0x202f),
+  (0x205f, 0x2060),
+  (0x3000, 0x3000),
+  (0xfeff, 0xfeff),
+]
+
+test "a name is refused just for an invisible character, which a comment may hold" {
+  (first, last) = invisible_runs[each(0..invisible_runs.size)]
+  for code in max(first - 2, 0)..=last + 2 {
+    char = Char.of(u32(code)) else panic("it's no surrogate")
+    if char is ' ' | '\t' | '\n' { continue }
+    problem: Problem? = if char is '\u{b}'..='\r' | '\u{85}' | '\u{2028}' | '\u{2029}' {
+      :stray_line_break
+    } else if first <= code <= last {
+      :invisible_character
+    } else {
+      none
+    }
+
+    for name in ["{char}b", "b{char}", "é{char}b"] {
+      expect problem_in("benchmark {name} 1") == problem
+      expect problem_in("level {name} a 1") == problem
+      expect problem_in("level a {name} 1 500") == problem
+    }
+
+    expect problem_in("level a b 1 # b{char}b")
+      == if problem is some(:stray_line_break) { problem } else { none }
+  }
+}
+
+test "two spellings of an accent make two markers" {
+  expect parse("level \u{e9} e\u{301} 1").names.count() == 2
+}
+
 test "a number is read as Decimal reads it" (whole: u32, fraction: u64, places: u8) {
   digits = fraction.zero_pad(14)
   start = "{each("", "-", "+", "--", ".")}{whole % each(10, 1_100_000)}"
