@@ -1,8 +1,7 @@
 # Notes
 
 ## Open questions
-- Should names that look alike be refused? Here they're compared by their bytes. So a no-break space after a
-  name, or another encoding of its accent, makes a second marker, and the loop through it shows no misfit.
+None.
 
 ## Rules that must always hold
 1. No correction is lost or counted twice: once the mail is drained, each marker's imbalance is exactly
@@ -14,6 +13,8 @@
    are quiet.
 5. A thread adjusts its worst marker first, and one letter holds at most one correction for a marker.
 6. Folding never changes whether a survey is refused, or the message.
+7. No accepted survey has a name with an invisible character: U+0000 to U+001F, U+007F to U+00A0, U+00AD, U+1680,
+   U+2000 to U+200F, U+202A to U+202F, U+205F, U+2060, U+3000 or U+FEFF.
 
 ## Other rules
 - An imbalance is that of weighted least squares: the weighted sum of a marker's misfits. A benchmark has none.
@@ -34,8 +35,10 @@
   different heights, so a value that's near a half may print either way.
 - Markers are listed in the order that the file first names them. Measurements are ranked by misfit
   over the root of their length, as printed, and then by line.
-- A name is one word of UTF-8, and case matters. A word that begins with `#` starts a comment.
-- A line ends with LF or CR LF. One with another kind of line break inside it, such as a lone CR, is refused.
+- A name is one word of UTF-8, and case matters. A word that begins with `#` starts a comment,
+  which may hold invisible characters.
+- A line ends with LF or CR LF. One with another kind of line break inside it, such as a lone CR, is refused
+  for that, even if it's in a name.
 - A height or a rise is within 1,000,000 m of zero, and a length is from 1 to 1,000,000 m. Each has at
   most 12 decimals.
 - To keep the integers in range, a survey's span is at most 10^12 m. That's the sizes of all its rises, plus

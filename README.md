@@ -35,6 +35,11 @@ It's read from a file or from standard input. Every number is in meters.
 
 A measurement's weight is the inverse of its length, which is 1000 m if it's left out.
 
+A name that holds a control character, a no-break or zero-width space, or another of the invisible
+characters in NOTES.md is refused. Other names are compared by their bytes. **So two spellings of an accent
+make two markers,** as with é and an e that's followed by a combining accent, and a loop through them shows
+no misfit. If a name is listed twice in the heights, retype it.
+
 | Option | Default | |
 |-|-|-|
 | `--threads N` | one per 250 markers, up to one per core | From 1 to 256 |

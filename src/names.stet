@@ -33,8 +33,16 @@ inline fn Register.first_cell(self, name: Str) -> Size {
   Int(mixed.mul_high(u64(@cells.size)))
 }
 
-// Returns the name's number, which is the count of earlier names if it's new.
-pub fn Register.number(edit self, name: Str) -> u32 {
+fn is_invisible(char: Char) -> Bool {
+  claim result == is_barred(Int(char))
+
+  char is '\0'..='\u{1f}' | '\u{7f}'..='\u{a0}' | '\u{ad}' | '\u{1680}' | '\u{2000}'..='\u{200f}'
+    | '\u{202a}'..='\u{202f}' | '\u{205f}' | '\u{2060}' | '\u{3000}' | '\u{feff}'
+}
+
+// Returns the name's number, which is the count of earlier names if it's new. Returns none if it
+// holds an invisible character.
+pub fn Register.number(edit self, name: Str) -> u32? {
   mask = @cells.size - 1
   var at = @first_cell(name)
   while @cells[at] != 0 {
@@ -42,7 +50,12 @@ pub fn Register.number(edit self, name: Str) -> u32 {
     at = (at + 1) & mask
   }
 
+  for char in name.chars {
+    if is_invisible(char) { return none }
+  }
+
   number = u32(@names.count())
+  proof utf8_chars_join(@names.text, name)
   @names.text.add(name)
   @names.bounds.push(@names.text.size)
   @cells[at] = number + 1

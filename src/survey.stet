@@ -86,7 +86,7 @@ fn parse_length_as_weight(word: Str) -> Weight {
 
 // Returns the number of the marker with this name, and adds the marker if it's new.
 fn Reader.marker(edit self, name: Str) -> u32 {
-  number = @register.number(name)
+  number = @register.number(name) else fail Problem.invisible_character
   if number == @markers.size { @markers.push(Marker {}) }
   number
 }
