@@ -37,26 +37,43 @@ fn Tie.followed_by(self, next: Tie) -> Tie {
 
 fn Tie.reversed(self) -> Tie { Tie { ..self, rise: -@rise } }
 
-fn connect(edit ties: [Ties], from: Size, to: Size, tie: Tie) {
-  combined = (ties[from].get(to) else Tie {}).beside(tie)
-  ties[from][to] = combined
-  ties[to][from] = combined.reversed()
+fn measured_ties(network: Network, marker: Size) -> Ties {
+  var ties = Ties()
+  for index in network.measurements_at(marker) {
+    one = network.measurements[index]
+    tie = Tie { rise: one.rise_from(marker), weight: i128(one.weight) * weight_scale }
+    edit known = ties.get_or_insert(one.other_end(marker), Tie {})
+    known = known.beside(tie)
+  }
+
+  ties
+}
+
+// `changed` only has the ties of markers that folding has reached, so a mesh takes little memory.
+fn take_ties(network: Network, edit changed: [Ties?], marker: Size) -> Ties {
+  changed[marker].take() else measured_ties(network, marker)
 }
 
 // Removes free markers that have one or two neighbors until there are none, and returns them in
 // order.
-fn remove_lines(network: Network, edit ties: [Ties]) -> List<(Size, Ties)> {
-  var removed = List<(Size, Ties)>(), waiting = List<Size>.filled_by(ties.size, marker => marker)
+fn remove_lines(network: Network, edit changed: [Ties?]) -> List<(Size, Ties)> {
+  var removed = List<(Size, Ties)>(), waiting = List<Size>.filled_by(changed.size, marker => marker)
   while waiting.pop() is some(marker) {
-    if not (network.markers[marker].is_free() and 1 <= ties[marker].size <= 2) { continue }
-    own = replace(edit ties[marker], Map())
-    for neighbor, _ in own {
-      ties[neighbor].swap_remove(marker)
-      waiting.push(neighbor)
-    }
+    neighbor_count = changed[marker]?.size else measured_ties(network, marker).size
+    if not (network.markers[marker].is_free() and 1 <= neighbor_count <= 2) { continue }
+    own = take_ties(network, edit changed, marker)
+    changed[marker] = Ties()
+    for neighbor, tie in own {
+      var ties = take_ties(network, edit changed, neighbor)
+      ties.swap_remove(marker)
+      for other, onward in own {
+        if other == neighbor { continue }
+        edit known = ties.get_or_insert(other, Tie {})
+        known = known.beside(tie.reversed().followed_by(onward))
+      }
 
-    if own.entry_list() is [before, after] {
-      connect(edit ties, before.key, after.key, before.value.reversed().followed_by(after.value))
+      changed[neighbor] = ties
+      waiting.push(neighbor)
     }
 
     removed.push((marker, own))
@@ -67,30 +84,27 @@ fn remove_lines(network: Network, edit ties: [Ties]) -> List<(Size, Ties)> {
 
 // Reduces a network to its benchmarks and junctions, without changing their best heights.
 pub fn fold(network: Network) -> Folded {
-  var ties = List<Ties>.filled(network.markers.size, Map())
-  for one in network.measurements {
-    connect(edit ties, one.from, one.to, Tie {
-      rise: one.rise,
-      weight: i128(one.weight) * weight_scale,
-    })
-  }
+  var changed = List<Ties?>.filled(network.markers.size, none)
+  removed = remove_lines(network, edit changed)
+  var is_removed = List.filled(network.markers.size, false)
+  for (marker, _) in removed { is_removed[marker] = true }
 
-  removed = remove_lines(network, edit ties)
-  gone = Set.of(removed.map(((marker, _)) => marker))
-  var junctions = List<Marker>(), measurements = List<Measurement>(), numbers = Map<Size, u32>()
+  var junctions = List<Marker>(), measurements = List<Measurement>(), kept = List<Size>()
+  var numbers = List<u32?>.filled(network.markers.size, none)
   for at, marker in network.markers {
-    if gone.has(at) { continue }
+    if is_removed[at] { continue }
     from = u32(junctions.size)
     numbers[at] = from
     junctions.push(marker)
-    for neighbor, tie in ties[at] {
-      to = numbers.get(neighbor) else continue  // Each tie is added from its later end.
+    kept.push(at)
+    for neighbor, tie in take_ties(network, edit changed, at) {
+      to = numbers[neighbor] else continue  // Each tie is added from its later end.
       weight = Int((tie.weight + weight_scale - 1) / weight_scale)
       measurements.push(Measurement { from, to, rise: tie.rise, weight })
     }
   }
 
-  Folded { junctions: Network.new(junctions, measurements), kept: numbers.keys(), removed }
+  Folded { junctions: Network.new(junctions, measurements), kept, removed }
 }
 
 // Returns the junctions' first heights. The whole network has to be tied to its benchmarks.
