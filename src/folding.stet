@@ -2,7 +2,9 @@
 //
 // An error creeps along a line of n markers in about n^3 adjustments. Surveyors avoid that by
 // folding each line into one measurement, adjusting the junctions, and then sharing out each line's
-// misfit by length. A mistake here could only make a run slower, since it just picks the start.
+// misfit by length. That just picks the start, since the verdict comes from the whole network.
+part folding_sources
+
 import ./network { Marker, Measurement, Network, Picometers }
 
 // A tie's weight is this much finer than a measurement's, so that rounding doesn't add up in a
@@ -17,9 +19,12 @@ type Ties = Map<Size, Tie>
 
 pub type Folded {
   pub readonly junctions: Network,
-  kept: List<Size>,  // each junction's number in the whole network
+  kept: List<u32>,  // each junction's number in the whole network
   // the other markers, with the ties that each had when it was removed
   removed: List<(Size, Ties)>,
+  markers: List<Marker>,  // those of the whole network
+  sources: List<Source>,  // where each of its measurements is kept
+  aside: List<Measurement>,
 }
 
 // Combines two ties between the same markers into their weighted mean.
@@ -83,20 +88,20 @@ fn remove_lines(network: Network, edit changed: [Ties?]) -> List<(Size, Ties)> {
 }
 
 // Reduces a network to its benchmarks and junctions, without changing their best heights.
-pub fn fold(network: Network) -> Folded {
+pub fn fold(take network: Network) -> Folded {
   var changed = List<Ties?>.filled(network.markers.size, none)
   removed = remove_lines(network, edit changed)
   var is_removed = List.filled(network.markers.size, false)
   for (marker, _) in removed { is_removed[marker] = true }
 
-  var junctions = List<Marker>(), measurements = List<Measurement>(), kept = List<Size>()
+  var markers = List<Marker>(), measurements = List<Measurement>(), kept = List<u32>()
   var numbers = List<u32?>.filled(network.markers.size, none)
   for at, marker in network.markers {
     if is_removed[at] { continue }
-    from = u32(junctions.size)
+    from = u32(markers.size)
     numbers[at] = from
-    junctions.push(marker)
-    kept.push(at)
+    markers.push(marker)
+    kept.push(u32(at))
     for neighbor, tie in take_ties(network, edit changed, at) {
       to = numbers[neighbor] else continue  // Each tie is added from its later end.
       weight = Int((tie.weight + weight_scale - 1) / weight_scale)
@@ -104,7 +109,9 @@ pub fn fold(network: Network) -> Folded {
     }
   }
 
-  Folded { junctions: Network.new(junctions, measurements), kept, removed }
+  junctions = Network.new(markers, measurements)
+  (sources, aside) = find_sources(network, junctions, kept)
+  Folded { junctions, kept, removed, markers: network.markers, sources, aside }
 }
 
 // Returns the junctions' first heights. The whole network has to be tied to its benchmarks.
@@ -114,7 +121,7 @@ pub fn Folded.carried_heights(self) -> List<Picometers> {
 
 // Returns a height for every marker of the whole network, given those of the junctions.
 pub fn Folded.unfold(self, junction_heights: [Picometers]) -> List<Picometers> {
-  var heights = List<Picometers>.filled(@kept.size + @removed.size, 0)
+  var heights = List<Picometers>.filled(@markers.size, 0)
   for junction, marker in @kept { heights[marker] = junction_heights[junction] }
   for (marker, ties) in reverse @removed {
     var from_datum = Tie {}

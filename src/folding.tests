@@ -1,5 +1,5 @@
 import ./least_squares { best_heights }
-import ./samples { Sketch, draw, triangle }
+import ./samples { District, Sketch, draw, lay_out, triangle }
 import ./survey
 
 test "a single loop folds down to its benchmark" {
@@ -28,4 +28,15 @@ test "the junctions' best heights unfold to the whole network's" (sketch: Sketch
     best_heights(folded.junctions).map(best => i128(best.round().to_int() else panic("it's small")))
   )
   for at, best in best_heights(network) { expect (F64(heights[at]) - best).abs() <= 20.0 }
+}
+
+test "a folded network can be had back" (sketch: Sketch, district: District) {
+  network = each(draw(sketch), lay_out(district))
+  expect fold(network).whole_network() == network
+}
+
+test "only the measurements that folding changes are set aside" {
+  pairs = ["a b", "c a", "a d", "b c", "d b", "b d", "c line", "line d"]
+  network = survey.parse("benchmark a 0\n" + pairs.map(pair => "level {pair} 1").join("\n")).network
+  expect fold(network).aside == network.measurements[4..]
 }

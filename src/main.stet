@@ -47,17 +47,20 @@ fn adjust(network: Network, take start: List<Picometers>, options: Options) -> O
   outcome
 }
 
-fn starting_heights(network: Network, options: Options) -> List<Picometers> {
+fn starting_heights(edit network: Network, options: Options) -> List<Picometers> {
   // Only the survey as it was given can be refused, so folding has no say in that.
-  claim fails == (Network.carried_heights(network) failed _)
+  claim fails == (Network.carried_heights(old network) failed _)
 
   if not options.fold_lines { return network.carried_heights() }
 
   _ = network.carried_heights()  // This fails at the first marker that isn't tied.
 
-  // The junctions needn't settle, since the verdict comes from the run on the whole network.
-  folded = folding.fold(network)
-  folded.unfold(adjust(folded.junctions, folded.carried_heights(), options).heights)
+  // The network is given up for this run, so that a mesh isn't in memory twice. The junctions
+  // needn't settle, since the verdict comes from the run on the whole network.
+  folded = folding.fold(replace(edit network, Network.new([], [])))
+  outcome = adjust(folded.junctions, folded.carried_heights(), options)
+  network = folded.whole_network()
+  folded.unfold(outcome.heights)
 }
 
 fn stop(exit: Exit, message: Str) -> u8 {
@@ -72,13 +75,13 @@ fn adjust_and_print(options: Options) -> u8 {
       and io.write_stdout returned _
   }
 
-  surveyed = survey.read_from(io.reader_or_stdin(options.file?.path()))
-  network = surveyed.network
-  if network.markers.is_empty() { fail EmptySurvey {} }
-  start = starting_heights(network, options) catch Unanchored(e) {
+  var surveyed = survey.read_from(io.reader_or_stdin(options.file?.path()))
+  if surveyed.network.markers.is_empty() { fail EmptySurvey {} }
+  start = starting_heights(edit surveyed.network, options) catch Unanchored(e) {
     return stop(:bad_input, "no measurements tie {surveyed.names.get(e.marker)} to a benchmark")
   }
 
+  network = surveyed.network
   outcome = adjust(network, start, options)
   io.write_stdout(
     report.results(surveyed, outcome, options.settings_for(network), options.worst)

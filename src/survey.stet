@@ -30,8 +30,7 @@ pub data OverCapacity {}
 type Jump { measurement: Size, line: Size }
 
 // Markers are numbered in the order that the file first names them.
-pub type Survey { pub readonly network: Network, pub readonly names: Names, jumps: List<Jump> }
-  claim capacity.has_room_for(@network)
+pub type Survey { pub network: Network, pub readonly names: Names, jumps: List<Jump> }
 
 type Reader {
   markers: List<Marker> = [],
@@ -148,12 +147,16 @@ fn Reader.finish(take self) -> Survey {
 
 // Holds only a piece of the file at a time.
 pub fn read_from(take file: io.Reader) -> Survey {
+  claim if succeeds { capacity.has_room_for(result.network) }
+
   var reader = Reader {}
   file.each_line(bytes => reader.add_line(bytes))
   reader.finish()
 }
 
 pub fn parse(file: [u8]) -> Survey {
+  claim if succeeds { capacity.has_room_for(result.network) }
+
   var reader = Reader {}
   for bytes in (file.strip_prefix("\u{feff}") else file).split('\n') { reader.add_line(bytes) }
   reader.finish()
