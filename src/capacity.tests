@@ -28,7 +28,8 @@ test "no sum overflows in a network that there's just room for" (
 
   settings = Settings { threads, tolerance: 1, limit: 5000 }
   folded = folding.fold(network)
-  unfolded = folded.unfold(run(folded.junctions, folded.carried_heights(), settings).heights)
+  unfolded =
+    folded.unfold(run(folded.junctions, folded.junctions.carried_heights(), settings).heights)
   for start in [network.carried_heights(), unfolded] {
     expect run(network, start, settings).heights.all(height => height.abs() <= 10 * largest_span)
   }

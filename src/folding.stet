@@ -29,6 +29,7 @@ pub type Folded {
 
 // Combines two ties between the same markers into their weighted mean.
 fn Tie.beside(self, other: Tie) -> Tie {
+  if @weight == 0 { return other }
   weight = @weight + other.weight
   shift = (other.rise - @rise).mul_div(other.weight, weight, :half_even) else panic("a share fits")
   Tie { rise: @rise + shift, weight }
@@ -54,6 +55,19 @@ fn measured_ties(network: Network, marker: Size) -> Ties {
   ties
 }
 
+fn neighbors_up_to_three(network: Network, marker: Size) -> Size {
+  var seen: [u32; 2] = [0; 2], count = 0
+  for index in network.measurements_at(marker) {
+    neighbor = network.measurements[index].other_end(marker)
+    if seen[..count].has(neighbor) { continue }
+    if count == 2 { return 3 }
+    seen[count] = neighbor
+    count += 1
+  }
+
+  count
+}
+
 // `changed` only has the ties of markers that folding has reached, so a mesh takes little memory.
 fn take_ties(network: Network, edit changed: [Ties?], marker: Size) -> Ties {
   changed[marker].take() else measured_ties(network, marker)
@@ -64,8 +78,8 @@ fn take_ties(network: Network, edit changed: [Ties?], marker: Size) -> Ties {
 fn remove_lines(network: Network, edit changed: [Ties?]) -> List<(Size, Ties)> {
   var removed = List<(Size, Ties)>(), waiting = List<Size>.filled_by(changed.size, marker => marker)
   while waiting.pop() is some(marker) {
-    neighbor_count = changed[marker]?.size else measured_ties(network, marker).size
-    if not (network.markers[marker].is_free() and 1 <= neighbor_count <= 2) { continue }
+    neighbors = changed[marker]?.size else neighbors_up_to_three(network, marker)
+    if not (network.markers[marker].is_free() and 1 <= neighbors <= 2) { continue }
     own = take_ties(network, edit changed, marker)
     changed[marker] = Ties()
     for neighbor, tie in own {
@@ -112,11 +126,6 @@ pub fn fold(take network: Network) -> Folded {
   junctions = Network.new(markers, measurements)
   (sources, aside) = find_sources(network, junctions, kept)
   Folded { junctions, kept, removed, markers: network.markers, sources, aside }
-}
-
-// Returns the junctions' first heights. The whole network has to be tied to its benchmarks.
-pub fn Folded.carried_heights(self) -> List<Picometers> {
-  @junctions.carried_heights() catch _ { panic("folding unties no marker") }
 }
 
 // Returns a height for every marker of the whole network, given those of the junctions.

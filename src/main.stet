@@ -49,16 +49,15 @@ fn adjust(network: Network, take start: List<Picometers>, options: Options) -> O
 
 fn starting_heights(edit network: Network, options: Options) -> List<Picometers> {
   // Only the survey as it was given can be refused, so folding has no say in that.
-  claim fails == (Network.carried_heights(old network) failed _)
+  claim fails == (Network.check_ties(old network) failed _)
 
+  network.check_ties()
   if not options.fold_lines { return network.carried_heights() }
-
-  _ = network.carried_heights()  // This fails at the first marker that isn't tied.
 
   // The network is given up for this run, so that a mesh isn't in memory twice. The junctions
   // needn't settle, since the verdict comes from the run on the whole network.
   folded = folding.fold(replace(edit network, Network.new([], [])))
-  outcome = adjust(folded.junctions, folded.carried_heights(), options)
+  outcome = adjust(folded.junctions, folded.junctions.carried_heights(), options)
   network = folded.whole_network()
   folded.unfold(outcome.heights)
 }

@@ -175,12 +175,40 @@ pub fn Network.weights(self) -> List<Int> {
   weights
 }
 
+// Returns the marker that stands for all those that are joined to `marker`, and shortens the way
+// there.
+fn leader_of(edit leaders: [u32], marker: Size) -> u32 {
+  var at = u32(marker)
+  while leaders[at] != at {
+    leaders[at] = leaders[leaders[at]]
+    at = leaders[at]
+  }
+
+  at
+}
+
+// Fails at the first marker that isn't tied to a benchmark.
+pub fn Network.check_ties(self) {
+  var leaders = List.filled_by(@markers.size, at => u32(at))
+  for one in @measurements {
+    (from, to) = (leader_of(edit leaders, one.from), leader_of(edit leaders, one.to))
+    leaders[max(from, to)] = min(from, to)
+  }
+
+  var is_tied = List.filled(@markers.size, false)
+  for at, marker in @markers {
+    if not marker.is_free() { is_tied[leader_of(edit leaders, at)] = true }
+  }
+
+  for at in 0..@markers.size {
+    if not is_tied[leader_of(edit leaders, at)] { fail Unanchored { marker: at } }
+  }
+}
+
 // Gives each marker a first height, by adding up the rises from its nearest benchmark.
 pub fn Network.carried_heights(self) -> List<Picometers> {
-  claim if succeeds {
-    result.size == @markers.size and every at, marker in @markers {
-      if marker.fixed_height is some(fixed) { result[at] == fixed }
-    }
+  claim result.size == @markers.size and every at, marker in @markers {
+    if marker.fixed_height is some(fixed) { result[at] == fixed }
   }
 
   var heights = @markers.map(marker => marker.fixed_height.map(fixed => i128(fixed)))
@@ -204,5 +232,5 @@ pub fn Network.carried_heights(self) -> List<Picometers> {
     }
   }
 
-  List.filled_by(heights.size, at => heights[at] else fail Unanchored { marker: at })
+  List.filled_by(heights.size, at => heights[at] else panic("every marker is tied"))
 }

@@ -6,7 +6,7 @@ test "heights are carried along and against measurements" {
 
 test "a marker that isn't tied to a benchmark is refused" {
   network = Network.new(triangle().markers + [Marker {}], triangle().measurements)
-  expect network.carried_heights() fails Unanchored { marker: 3 }
+  expect network.check_ties() fails Unanchored { marker: 3 }
 }
 
 test "a marker's measurements are those that name it, in order" (sketch: Sketch) {
