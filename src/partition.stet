@@ -36,11 +36,27 @@ pub spec fn Partition.divides(self, network: Network) -> Bool {
   }
 }
 
+// Each marker's neighbors, end to end. A search waits far less for these than for the measurements.
+type Neighbors { all: List<u32>, starts: List<u32> }
+
+fn Neighbors.new(network: Network) -> Neighbors {
+  var all = List<u32>(), starts: List<u32> = [0]
+  for marker in 0..network.markers.size {
+    for index in network.measurements_at(marker) {
+      all.push(network.measurements[index].other_end(marker))
+    }
+
+    starts.push(u32(all.size))
+  }
+
+  Neighbors { all, starts }
+}
+
 // Adds the markers that can be reached from `start` by way of open ones, nearest first, until
 // `found` has `most`. Each is closed as it's added.
 fn visit_from(
   start: u32,
-  network: Network,
+  neighbors: Neighbors,
   edit is_open: [Bool],
   edit found: List<u32>,
   most: Size,
@@ -50,9 +66,8 @@ fn visit_from(
   is_open[start] = false
   while found.get(next) is some(marker) {
     next += 1
-    for index in network.measurements_at(marker) {
+    for neighbor in neighbors.all[neighbors.starts[marker]..neighbors.starts[marker + 1]] {
       if found.size == most { return }
-      neighbor = network.measurements[index].other_end(marker)
       if replace(edit is_open[neighbor], false) { found.push(neighbor) }
     }
   }
@@ -60,28 +75,28 @@ fn visit_from(
 
 // Lists the free markers from one end of the network to the other, so that few measurements cross
 // a cut in the list.
-fn end_to_end(network: Network) -> List<u32> {
+fn end_to_end(network: Network, neighbors: Neighbors) -> List<u32> {
   count = network.markers.size
   var is_unscouted = network.markers.map(marker => marker.is_free())
   var is_unlisted = copy is_unscouted, order = List<u32>(), piece = List<u32>()
   for marker in 0..count {
     if not is_unscouted[marker] { continue }
     piece.clear()
-    visit_from(u32(marker), network, edit is_unscouted, edit piece, count)
-    visit_from(piece[piece.size - 1], network, edit is_unlisted, edit order, count)
+    visit_from(u32(marker), neighbors, edit is_unscouted, edit piece, count)
+    visit_from(piece[piece.size - 1], neighbors, edit is_unlisted, edit order, count)
   }
 
   order
 }
 
 // Reorders a region's markers so that each block of its ranking is a compact patch of ground.
-fn in_patches(markers: [u32], network: Network) -> List<u32> {
-  var is_open = List.filled(network.markers.size, false), order = List<u32>()
+fn in_patches(markers: [u32], neighbors: Neighbors) -> List<u32> {
+  var is_open = List.filled(neighbors.starts.size - 1, false), order = List<u32>()
   order.reserve_exact(markers.size)
   for marker in markers { is_open[marker] = true }
   for marker in markers {
     if not is_open[marker] { continue }
-    visit_from(marker, network, edit is_open, edit order, (order.size + 1).round_up(block_size))
+    visit_from(marker, neighbors, edit is_open, edit order, (order.size + 1).round_up(block_size))
   }
 
   order
@@ -92,10 +107,11 @@ fn in_patches(markers: [u32], network: Network) -> List<u32> {
 pub fn Partition.new(network: Network, wanted: Size) -> Partition {
   claim result.divides(network)
 
-  order = end_to_end(network)
+  neighbors = Neighbors.new(network)
+  order = end_to_end(network, neighbors)
   count = max(1, min(wanted, order.size))
   members = List.filled_by(count, region => {
-    in_patches(order[order.size * region / count..order.size * (region + 1) / count], network)
+    in_patches(order[order.size * region / count..order.size * (region + 1) / count], neighbors)
   })
 
   Partition.checked(network, members) else panic("the search lists each free marker once")
