@@ -56,8 +56,9 @@ fn run_threads(network: Network, start: [Picometers], settings: Settings) -> Lis
   threads.run(partition.members.size, thread => hire(network, partition, start, settings, thread))
 }
 
-// Adjusts the network from the heights in `start`, which has each benchmark at its fixed height.
+// Adjusts the network from the heights in `start`.
 pub fn run(network: Network, take start: List<Picometers>, settings: Settings) -> Outcome {
+  proved require start.size == network.markers.size, benchmarks_are_kept(network, start)
   claim benchmarks_are_kept(network, result.heights)
   claim (result.verdict is :settled) == every at in 0..network.markers.size {
     is_balanced(network, result.heights, settings.tolerance, at)

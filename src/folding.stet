@@ -22,9 +22,16 @@ pub type Folded {
   kept: List<u32>,  // each junction's number in the whole network
   // the other markers, with the ties that each had when it was removed
   removed: List<(Size, Ties)>,
-  markers: List<Marker>,  // those of the whole network
-  sources: List<Source>,  // where each of its measurements is kept
+  pub readonly markers: List<Marker>,  // those of the whole network
+  sources: List<Source>,               // where each of its measurements is kept
   aside: List<Measurement>,
+  pub readonly measurements: ProofOnly<List<Measurement>>,
+}
+  claim are_free(@removed, @markers)
+  claim are_sources(@sources, @measurements, @junctions.measurements, @kept, @aside)
+
+spec fn are_free(removed: [(Size, Ties)], markers: [Marker]) -> Bool {
+  every one in removed { one.0 < markers.size and markers[one.0].fixed_height is none }
 }
 
 // Combines two ties between the same markers into their weighted mean.
@@ -76,6 +83,8 @@ fn take_ties(network: Network, edit changed: [Ties?], marker: Size) -> Ties {
 // Removes free markers that have one or two neighbors until there are none, and returns them in
 // order.
 fn remove_lines(network: Network, edit changed: [Ties?]) -> List<(Size, Ties)> {
+  claim are_free(result, network.markers)
+
   var removed = List<(Size, Ties)>(), waiting = List<Size>.filled_by(changed.size, marker => marker)
   while waiting.pop() is some(marker) {
     neighbors = changed[marker]?.size else neighbors_up_to_three(network, marker)
@@ -103,6 +112,8 @@ fn remove_lines(network: Network, edit changed: [Ties?]) -> List<(Size, Ties)> {
 
 // Reduces a network to its benchmarks and junctions, without changing their best heights.
 pub fn fold(take network: Network) -> Folded {
+  claim result.markers == network.markers and result.measurements == network.measurements
+
   var changed = List<Ties?>.filled(network.markers.size, none)
   removed = remove_lines(network, edit changed)
   var is_removed = List.filled(network.markers.size, false)
@@ -125,13 +136,28 @@ pub fn fold(take network: Network) -> Folded {
 
   junctions = Network.new(markers, measurements)
   (sources, aside) = find_sources(network, junctions, kept)
-  Folded { junctions, kept, removed, markers: network.markers, sources, aside }
+  Folded {
+    junctions,
+    kept,
+    removed,
+    markers: network.markers,
+    sources,
+    aside,
+    measurements: proof_only(network.measurements),
+  }
 }
 
 // Returns a height for every marker of the whole network, given those of the junctions.
 pub fn Folded.unfold(self, junction_heights: [Picometers]) -> List<Picometers> {
-  var heights = List<Picometers>.filled(@markers.size, 0)
-  for junction, marker in @kept { heights[marker] = junction_heights[junction] }
+  claim result.size == @markers.size and every at, marker in @markers {
+    if marker.fixed_height is some(fixed) { result[at] == fixed }
+  }
+
+  var heights = @markers.map(marker => i128(marker.fixed_height else 0))
+  for junction, marker in @kept {
+    if @markers[marker].is_free() { heights[marker] = junction_heights[junction] }
+  }
+
   for (marker, ties) in reverse @removed {
     var from_datum = Tie {}
     for neighbor, tie in ties {

@@ -5,6 +5,31 @@ part of folding
 // Where a measurement is kept: among the junctions', in either direction, or else set aside.
 type Source = same(u32) | reversed(u32) | aside(u32)
 
+spec fn are_sources(
+  sources: [Source],
+  whole: [Measurement],
+  folded: [Measurement],
+  kept: [u32],
+  aside: [Measurement],
+) -> Bool {
+  sources.size == whole.size and every at, source in sources {
+    one = whole[at]
+    match source {
+      :same(index) => folded.get(index) is some(tie)
+        and kept.get(tie.from) == one.from
+        and kept.get(tie.to) == one.to
+        and tie.rise == one.rise
+        and tie.weight == one.weight
+      :reversed(index) => folded.get(index) is some(tie)
+        and kept.get(tie.to) == one.from
+        and kept.get(tie.from) == one.to
+        and tie.rise == -one.rise
+        and tie.weight == one.weight
+      :aside(index) => aside.get(index) == one
+    }
+  }
+}
+
 // Returns a measurement of the junctions with its ends numbered as in the whole network.
 fn renumbered(one: Measurement, kept: [u32]) -> Measurement {
   Measurement { ..one, from: kept[one.from], to: kept[one.to] }
@@ -37,9 +62,13 @@ fn find_sources(
   junctions: Network,
   kept: [u32],
 ) -> (List<Source>, List<Measurement>) {
+  claim are_sources(result.0, network.measurements, junctions.measurements, kept, result.1)
+
   found = counterparts(network, junctions, kept)
   var sources = List<Source>(), aside = List<Measurement>()
   for at, one in network.measurements {
+    invariant are_sources(sources, network.measurements[..at], junctions.measurements, kept, aside)
+
     if found[at] is some(index) and renumbered(junctions.measurements[index], kept) == one {
       sources.push(:same(index))
     } else if found[at] is some(index)
@@ -56,6 +85,8 @@ fn find_sources(
 
 // Returns the network that was folded.
 pub fn Folded.whole_network(self) -> Network {
+  claim result.markers == @markers and result.measurements == @measurements
+
   Network.new(@markers, @sources.map(source => match source {
     :same(index) => renumbered(@junctions.measurements[index], @kept)
     :reversed(index) => reversed(renumbered(@junctions.measurements[index], @kept))

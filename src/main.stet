@@ -9,6 +9,7 @@ import ./network { Network, Picometers, Tolerance, Unanchored }
 import ./report
 import ./survey { InvalidLine, OverCapacity }
 import ./threads { ThreadCount }
+import ./verdict { benchmarks_are_kept }
 
 // With fewer markers than this, a thread spends longer waiting for mail than it saves.
 const fewest_markers_per_thread = 250
@@ -42,6 +43,8 @@ fn Options.settings_for(self, network: Network) -> Settings {
 }
 
 fn adjust(network: Network, take start: List<Picometers>, options: Options) -> Outcome {
+  proved require start.size == network.markers.size, benchmarks_are_kept(network, start)
+
   outcome = adjustment.run(network, start, options.settings_for(network))
   if options.stats { io.print_error(report.traffic(outcome.tallies)) }
   outcome
@@ -50,6 +53,10 @@ fn adjust(network: Network, take start: List<Picometers>, options: Options) -> O
 fn starting_heights(edit network: Network, options: Options) -> List<Picometers> {
   // Only the survey as it was given can be refused, so folding has no say in that.
   claim fails == (Network.check_ties(old network) failed _)
+  claim network.markers == old network.markers and network.measurements == old network.measurements
+  claim if succeeds {
+    result.size == network.markers.size and benchmarks_are_kept(network, result)
+  }
 
   network.check_ties()
   if not options.fold_lines { return network.carried_heights() }
@@ -67,9 +74,12 @@ fn stop(exit: Exit, message: Str) -> u8 {
 }
 
 fn adjust_and_print(options: Options) -> u8 {
-  // A script can trust an exit code of 0.
+  // A script can trust an exit code of 0, which is about the whole survey.
   claim if succeeds and result == 0 {
-    last adjustment.run returned judged
+    last survey.read_from returned given
+      and last adjustment.run(whole) returned judged
+      and whole.markers == given.network.markers
+      and whole.measurements == given.network.measurements
       and judged.verdict is :settled
       and io.write_stdout returned _
   }
