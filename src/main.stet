@@ -22,9 +22,10 @@ data Options {
   tolerance: Tolerance = 10,  // the mean misfit that a settled marker may have, in picometers
   limit: Size = 500_000_000,  // the most adjustments that one thread may make
   worst: Size = 10,  // how many of the measurements that fit worst to list
-  fold_lines: Bool,  // settle the junctions first, which is far quicker if lines are long
+  fold_lines: Bool,  // settle the junctions first, which is the default
+  no_fold: Bool,  // adjust every marker from the start, which is far slower if lines are long
   stats: Bool,  // print what each thread did, on standard error
-}
+} where not (fold_lines and no_fold), "--fold-lines and --no-fold can't both be given"
 
 Options is cli.Cli { file as "FILE" }
 
@@ -59,7 +60,7 @@ fn starting_heights(edit network: Network, options: Options) -> List<Picometers>
   }
 
   network.check_ties()
-  if not options.fold_lines { return network.carried_heights() }
+  if options.no_fold { return network.carried_heights() }
 
   // The network is given up for this run, so that a mesh isn't in memory twice. The junctions
   // needn't settle, since the verdict comes from the run on the whole network.
@@ -99,7 +100,7 @@ fn adjust_and_print(options: Options) -> u8 {
   }
 
   if outcome.verdict is :settled { return Exit.settled.code }
-  stop(:at_limit, "these heights aren't final. See --limit and --fold-lines in --help")
+  stop(:at_limit, "these heights aren't final. See --limit in --help")
 }
 
 fn main() -> u8 {
