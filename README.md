@@ -44,17 +44,35 @@ no misfit. If a name is listed twice in the heights, retype it.
 |-|-|-|
 | `--threads N` | one per 250 markers, up to one per core | From 1 to 256 |
 | `--tolerance N` | 10 | The weighted mean misfit that a settled marker may have, in picometers |
-| `--limit N` | 500000000 | The most adjustments that one thread may make. The default takes 15 to 30 s, or far longer if the threads mostly wait for mail |
+| `--limit N` | 500000000 | The most adjustments that one thread may make in each run. The default takes 15 to 30 s a run, or far longer if the threads mostly wait for mail |
 | `--worst N` | 10 | How many measurements to list |
-| `--fold-lines` | | Settles the junctions alone first, and starts from their heights |
-| `--stats` | | Prints each thread's adjustments and mail on standard error |
+| `--fold-lines` | on | Settles the junctions alone first, and starts a second run from their heights |
+| `--no-fold` | | Makes one run, on all the markers. It can't be given with `--fold-lines` |
+| `--stats` | | Prints each thread's adjustments and mail on standard error, in a table for each run |
 
-The tolerance is tiny because what's left at each marker adds up. On a line of 1,000 evenly spaced
-markers, 10 pm can leave the middle 0.001 mm off, and a micrometer could leave it 125 mm off. Uneven
-lengths magnify that, and slow a run down. A line of 5,000 markers that are 1 m apart, and hang on legs of
-1,000 km, settled 15 mm from its best heights. With `--fold-lines` it reached them.
+## How close a settled run is
+"Settled" says that each marker is within tolerance, and what's left at the markers adds up. Folding
+shares out the errors of lines and spurs directly, but it doesn't help where markers have three or more
+neighbors. There, short legs that are far from a benchmark can settle away from least squares:
+
+| Survey | Settles off by | With `--tolerance 1` |
+|-|-|-|
+| Two lines around a ring of 300 km with one benchmark, tied by 2 m at every kilometer | 0.02 to 0.03 mm | right to the printed 0.01 mm |
+| A grid of 2,500 markers that are 1 m apart, and hang on two legs of 1,000 km | 15 mm | NOT SETTLED |
+
+A height is off by at most twice the tolerance, times its distance along the legs to a benchmark, times the
+sum of 1 / length over all measurements. That's 0.45 mm for the ring, and 98 mm for the grid.
+
+If that's too much for your survey, run it with `--tolerance 1`, which makes the bound ten times smaller, and
+raise `--limit` if it then doesn't settle. Better still, tie in benchmarks near the short legs. Two more on
+that ring, or one in that grid, made every printed height right. `--threads 1` can be much quicker on such
+a survey. With `--no-fold`, plain lines can be as far off as these are.
 
 ## How it works
+Each line of markers is first folded into one measurement, and spurs are set aside (src/folding.stet). The
+threads adjust the junctions that are left, and each line's misfit is shared out by length. From those heights
+they adjust the whole survey, which seldom takes many steps, and that second run gives the verdict.
+
 A marker's *imbalance* is the weighted sum of its measurements' misfits, kept as an exact integer.
 Each thread owns a region (src/partition.stet). It keeps moving its worst marker, which shifts that
 imbalance to the marker's neighbors (src/ledger.stet). What's owed to another thread's marker is added
@@ -69,17 +87,17 @@ booked in batches (src/steering.stet, src/ranking.stet).
 
 The time depends most on how far apart the benchmarks are, and how uneven the lengths. On four cores:
 
-| Network | Markers | Benchmarks | Memory | Time |
-|-|-:|-:|-:|-|
-| A ring dike, leveled out and back | 20,000 | 80 | 9 MB | 0.09 s |
-| A dike of cross sections | 30,000 | 101 | 12 MB | 0.18 s |
-| A grid | 40,000 | 40 | 17 MB | 0.4 to 0.8 s, by where the benchmarks lie |
-| A grid | 2,500 | 2 | 4 MB | 0.07 s, or 0.13 s on one thread |
-| A grid | 1,000,000 | 50,000 | 290 MB | 3.9 s |
-| A ring dike | 3,000 | 1 | 4 MB | 0.9 s, or 5 ms with `--fold-lines` |
-| A ring dike | 20,000 | 1 | 9 MB | reaches the limit in 16 s, or settles in 12 ms with `--fold-lines` |
-| A ring dike with two markers, 2 m apart, at each kilometer | 600 | 1 | | reaches the limit in 13 s, or settles in 6 s on one thread, or at once with `--fold-lines` |
-| Spurs of 30 m from one marker, 1 km from the benchmark | 4,000 | 1 | | reaches the limit in 27 s, or settles in 3 ms with `--fold-lines` |
+| Network | Markers | Benchmarks | With `--no-fold` | By default |
+|-|-:|-:|-|-|
+| A ring dike, leveled out and back | 20,000 | 80 | 0.09 s, 9 MB | 0.02 s |
+| A dike of cross sections | 30,000 | 101 | 0.18 s, 12 MB | about the same |
+| A grid | 40,000 | 40 | 0.4 to 0.8 s, by where the benchmarks lie, 17 MB | about the same |
+| A grid | 490,000 | 24,500 | about 2 s, 149 MB | 10 to 15% longer, 165 MB |
+| A grid | 1,000,000 | 50,000 | 3.9 s, 290 MB | 10 to 15% longer, 315 MB |
+| A ring dike | 3,000 | 1 | 0.9 s | 5 ms |
+| A ring dike | 20,000 | 1 | reaches the limit in 16 s | 12 ms |
+| A ring dike with two markers, 2 m apart, at each kilometer | 600 | 1 | 13 to 25 s, and may reach the limit | at once |
+| Spurs of 30 m from one marker, 1 km from the benchmark | 4,000 | 1 | reaches the limit in 27 s | 4 ms |
 
 `python3 test/districts.py FOLDER` writes the first three. These times are with AVX-512, and AVX2 takes
 about a quarter longer.
@@ -97,12 +115,19 @@ delayed and reordered in any way (src/team.stet):
   whose estimate is at most 0.1% over the tolerance can be passed over (src/steering.stet). A worker
   only rests at its limit, or when the worst estimate that it hasn't passed over is under the tolerance.
 
+**Also proved,** folded or not:
+- Every run starts with each benchmark at its height, and the last run is on just the markers and
+  measurements that were read (src/main.stet, src/folding.stet).
+- Once a survey is read, it's refused exactly when the search for untied markers fails on the whole of it, so
+  folding has no say. That the search finds them, and names the first, is only tested.
+- No accepted survey has a name with one of the invisible characters (src/names.stet). That other names are
+  accepted is only tested.
+
 **Where those proofs stop:**
 - A thread is proved to post each of its worker's envelopes once, to the mailbox that it's for, and to hand
   its worker each message that it collects. That a waiting thread is woken is only tested (src/threads.stet).
 - That the estimates follow the exact imbalances is only tested, and so are the guards against rounding.
   They decide which marker is worst and whether a worker is at work, but can't spoil the books.
-- That a run starts with each benchmark at its height is proved, except with `--fold-lines`.
 - They're about calls that return, so they don't rule out a panic, such as an overflow. A survey is
   refused unless it's within the bounds in src/capacity.stet. That those leave room enough is only tested.
 
@@ -111,11 +136,11 @@ benchmark in none. Before any height is printed, as many letters have to be rece
 may have moved, each imbalance has to equal the recomputed one, and a run that isn't settled has to have
 a thread at its limit. If not, the program panics. These checks are proved to miss no breach.
 The verdict is proved too: a run is called settled exactly when every recomputed imbalance is within tolerance,
-and otherwise it counts just the markers that aren't (src/verdict.stet). A run only exits with 0 if it's
-settled and its output was written.
+and otherwise it counts just the markers that aren't (src/verdict.stet). A run only exits with 0 if the
+whole survey is settled and its output was written.
 
 **Only tested:** that runs end, that the waves die down and that the heights are those of least squares;
-folding lines; and reading the survey, printing the results and the other exit codes. The drawn networks have up to
+that folding gives a good start; and the rest of reading the survey, printing the results and the other exit codes. The drawn networks have up to
 385 markers, lengths from 1 m to 1,000 km, and errors from a nanometer to 1,000 km. On those, a whole turn
 has to end where single steps do, each of which moves the marker that's worst by the exact books.
-test/full_size.py runs up to 40,000 markers on real threads.
+test/full_size.py runs up to 40,000 markers on real threads, folded and not.
