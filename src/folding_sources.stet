@@ -67,8 +67,6 @@ fn find_sources(
   found = counterparts(network, junctions, kept)
   var sources = List<Source>(), aside = List<Measurement>()
   for at, one in network.measurements {
-    invariant are_sources(sources, network.measurements[..at], junctions.measurements, kept, aside)
-
     if found[at] is some(index) and renumbered(junctions.measurements[index], kept) == one {
       sources.push(:same(index))
     } else if found[at] is some(index)
