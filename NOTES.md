@@ -46,5 +46,6 @@ None.
 - A weight is 10^11 over the length in meters, rounded down. That's right to five digits at 1,000 km.
 - A pair of markers may be measured again and again, in either direction.
 - These are refused: an empty survey, a benchmark that's given twice, a measurement from a marker to
-  itself, and a marker that no measurements tie to a benchmark. Of those, the one that the file names first is named.
+  itself, and a marker that no measurements tie to a benchmark.
+- Of the markers that aren't tied, a refusal names the one that the file names first.
 - Surveys come from trusted people, so nothing guards against one that's made to be slow or to print a lot.

@@ -61,7 +61,8 @@ neighbors. There, short legs that are far from a benchmark can settle away from 
 | A grid of 2,500 markers that are 1 m apart, and hang on two legs of 1,000 km | 15 mm | NOT SETTLED |
 
 A height is off by at most twice the tolerance, times its distance along the legs to a benchmark, times the
-sum of 1 / length over all measurements. That's 0.45 mm for the ring, and 98 mm for the grid.
+sum of 1 / length over all measurements. That's 0.45 mm for the ring, and 98 mm for the grid. This bound
+is worked out by hand, and no claim covers it.
 
 If that's too much for your survey, run it with `--tolerance 1`, which makes the bound ten times smaller, and
 raise `--limit` if it then doesn't settle. Better still, tie in benchmarks near the short legs. Two more on
