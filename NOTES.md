@@ -15,6 +15,9 @@ None.
 6. Folding never changes whether a survey is refused, or the message.
 7. No accepted survey has a name with an invisible character: U+0000 to U+001F, U+007F to U+00A0, U+00AD, U+1680,
    U+2000 to U+200F, U+202A to U+202F, U+205F, U+2060, U+3000 or U+FEFF.
+8. A record is listed as unchecked exactly when leaving it out would untie a marker, whatever the lengths.
+9. With `--class`, exit code 0 means that the run settled, some record is checked, and none fails.
+10. The check changes no height. A benchmark never moves, even a suspect one.
 
 ## Other rules
 - An imbalance is that of weighted least squares: the weighted sum of a marker's misfits. A benchmark has none.
@@ -48,4 +51,10 @@ None.
 - These are refused: an empty survey, a benchmark that's given twice, a measurement from a marker to
   itself, and a marker that no measurements tie to a benchmark.
 - Of the markers that aren't tied, a refusal names the one that the file names first.
+- A class is spelled as a survey's numbers are, so `3.000` and `3e0` are both 3.00.
+- The check goes by the lengths in the file, and not by the rounded weights. What it prints doesn't depend on the
+  threads, the tolerance or folding.
+- A benchmark that no measurement names is unchecked, and so is the only benchmark of its part of a survey.
+- A survey with no checked record is FAILED, with no suspects and no `More records fail.`
+- A FAILED run also says so in one line on standard error.
 - Surveys come from trusted people, so nothing guards against one that's made to be slow or to print a lot.
