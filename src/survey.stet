@@ -3,6 +3,7 @@ import io
 import ./capacity
 import ./names { Names, Register }
 import ./network { Marker, Measurement, Network, Reading, Weight, weight_of_one_kilometer }
+import ./record { Record, datum, point_of }
 
 type Meters = Decimal(12)  // Its units are picometers.
 
@@ -30,9 +31,17 @@ pub data OverCapacity {}
 type Jump { measurement: Size, line: Size }
 
 // Markers are numbered in the order that the file first names them.
-pub type Survey { pub network: Network, pub readonly names: Names, jumps: List<Jump> }
+pub type Survey {
+  pub network: Network,
+  pub readonly names: Names,
+  // in the order of the file, or empty if they weren't asked for
+  pub readonly records: List<Record>,
+  jumps: List<Jump>,
+}
 
 type Reader {
+  keeps_records: Bool,
+  records: List<Record> = [],
   markers: List<Marker> = [],
   measurements: List<Measurement> = [],
   register: Register = Register.new(),
@@ -74,12 +83,16 @@ fn parse_height(word: Str) -> Reading {
   Reading.of(picometers(word) else fail Problem.bad_height) else fail Problem.bad_height
 }
 
-fn parse_length_as_weight(word: Str) -> Weight {
+fn parse_length(word: Str) -> Int {
   length = picometers(word) else fail Problem.bad_length
   if not picometers_per_meter <= length <= 1_000_000 * picometers_per_meter {
     fail Problem.bad_length
   }
 
+  length
+}
+
+fn weight_of(length: Int) -> Weight {
   Int(i128(weight_of_one_meter) * picometers_per_meter / length)
 }
 
@@ -95,17 +108,37 @@ fn Reader.add_benchmark(edit self, name: Str, height: Reading) {
   edit marker = @markers[number]
   if not marker.is_free() { fail Problem.repeated_benchmark }
   marker.fixed_height = height
+  if @keeps_records {
+    @records.push(Record {
+      line: @line,
+      from: datum,
+      to: point_of(number),
+      rise: height,
+      length: 0,
+    })
+  }
 }
 
-fn Reader.add_measurement(edit self, start: Str, end: Str, rise: Str, length: Str?) {
+fn Reader.add_measurement(edit self, start: Str, end: Str, reading: Str, meters: Str?) {
   (from, to) = (@marker(start), @marker(end))
   if from == to { fail Problem.same_marker }
-  weight = length.map(parse_length_as_weight) else weight_of_one_kilometer
+  length = meters.map(parse_length)
+  weight = length.map(weight_of) else weight_of_one_kilometer
   if @jumps.last()?.line_of(@measurements.size) != @line {
     @jumps.push(Jump { measurement: @measurements.size, line: @line })
   }
 
-  @measurements.push(Measurement { from, to, rise: parse_height(rise), weight })
+  rise = parse_height(reading)
+  @measurements.push(Measurement { from, to, rise, weight })
+  if @keeps_records {
+    @records.push(Record {
+      line: @line,
+      from: point_of(from),
+      to: point_of(to),
+      rise,
+      length: length else (1000 * picometers_per_meter),
+    })
+  }
 }
 
 // An editor may show a new line after one of these, which a comment would otherwise swallow.
@@ -138,18 +171,18 @@ fn Reader.add_line(edit self, bytes: [u8]) {
 }
 
 fn Reader.finish(take self) -> Survey {
-  Reader { markers, measurements, register, jumps, .. } = take self
+  Reader { markers, measurements, register, records, jumps, .. } = take self
   names = register.into_names()
   network = Network.new(markers, measurements)
   if not capacity.has_room_for(network) { fail OverCapacity {} }
-  Survey { network, names, jumps }
+  Survey { network, names, records, jumps }
 }
 
 // Holds only a piece of the file at a time.
-pub fn read_from(take file: io.Reader) -> Survey {
+pub fn read_from(take file: io.Reader, keeps_records: Bool = false) -> Survey {
   claim if succeeds { capacity.has_room_for(result.network) }
 
-  var reader = Reader {}
+  var reader = Reader { keeps_records }
   file.each_line(bytes => reader.add_line(bytes))
   reader.finish()
 }
@@ -157,7 +190,7 @@ pub fn read_from(take file: io.Reader) -> Survey {
 pub fn parse(file: [u8]) -> Survey {
   claim if succeeds { capacity.has_room_for(result.network) }
 
-  var reader = Reader {}
+  var reader = Reader { keeps_records: true }
   for bytes in (file.strip_prefix("\u{feff}") else file).split('\n') { reader.add_line(bytes) }
   reader.finish()
 }

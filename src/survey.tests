@@ -12,6 +12,15 @@ test "a survey is read with its comments, blank lines and Windows line endings" 
   )
 }
 
+test "records are kept in the order of the file, with their exact lengths" {
+  meter = picometers_per_meter
+  expect parse("level a b -2 999999.5\n\nbenchmark b 3\nlevel b c 1\n").records == [
+    Record { line: 1, from: 1, to: 2, rise: -2 * meter, length: 999_999 * meter + meter / 2 },
+    Record { line: 3, from: datum, to: 2, rise: 3 * meter, length: 0 },
+    Record { line: 4, from: 2, to: 3, rise: meter, length: 1000 * meter },
+  ]
+}
+
 fn refusal_of(file: Str) -> InvalidLine? {
   _ = parse(file) catch InvalidLine(e) { return e }
   none
