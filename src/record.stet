@@ -12,3 +12,7 @@ pub fn point_of(marker: u32) -> u32 { marker + 1 }
 pub fn marker_at(point: u32) -> u32 { point - 1 }
 
 pub fn Record.is_benchmark(self) -> Bool { @from == datum }
+
+pub fn Record.other_end(self, point: u32) -> u32? {
+  if point == @from { @to } else if point == @to { @from } else { none }
+}

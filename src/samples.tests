@@ -1,6 +1,7 @@
 // Networks for the other modules' tests.
 import random { Rng }
 import ./network { Marker, Measurement, Network, Reading, weight_of_one_kilometer }
+import ./record { Record, datum }
 
 pub type Threads = Int where 1 <= it <= 5
 type Place = Int where 0 <= it < 12
@@ -109,4 +110,34 @@ pub fn triangle() -> Network {
       Measurement { from: 2, to: 0, rise: -2700, weight: 2 },
     ],
   )
+}
+
+// A recipe for the records of a small survey in which every marker is tied to a benchmark.
+pub data Fieldbook {
+  markers: Place,
+  spare_records: Place,
+  lengths: Lengths,
+  errors: Errors,
+  seed: u64,
+}
+
+// Counts the datum and at least one marker.
+pub fn Fieldbook.point_count(self) -> Size { @markers + 2 }
+
+// Each marker is a benchmark or is measured from an earlier one. The records are then shuffled.
+pub fn Fieldbook.records(self) -> List<Record> {
+  var rng = random.new(@seed), ends = List<(Int, Int)>()
+  for to in 1..@point_count() { ends.push((rng.below(to), to)) }
+  for _ in 0..@spare_records {
+    (from, to) = (rng.below(@point_count()), rng.between(1, @point_count() - 1))
+    if from != to and not (from == datum and ends.has((from, to))) { ends.push((from, to)) }
+  }
+
+  rng.shuffle(edit ends)
+  List.filled_by(ends.size, at => {
+    (from, to) = ends[at]
+    rise = rng.between(-@errors.largest, @errors.largest) / if rng.chance(0.3) { 1 } else { 20 }
+    meters = if from == datum { 0 } else { any_length(@lengths, edit rng) }
+    Record { line: at + 1, from: u32(from), to: u32(to), rise, length: meters * 1_000_000_000_000 }
+  })
 }
