@@ -169,3 +169,51 @@ pub fn Equations.pulls(self, rises: [Wide]) -> List<Wide> {
     @legs[at].pull(rises[at], heights) else zero.minus(imbalances[@legs[at].to])
   })
 }
+
+// How far a pull of one at a step moves it and its later neighbors, with only the benchmarks held.
+// These are the entries of the equations' inverse that lie on a tie, and they need no others.
+type Response { own: Wide = zero, later: List<Wide> = [] }
+
+// Returns how far a step's later neighbors move, if each is pulled by the weight of its tie.
+simd fn Equations.neighbors_moves(self, step: Step, responses: [Response]) -> List<Wide> {
+  var moves = List.filled(step.later.size, zero)
+  for first, neighbor in step.later {
+    (onward, response, tie) = (@steps[neighbor].later, responses[neighbor], step.ties[first])
+    var moved = moves[first].plus(tie.times(response.own)), place = 0
+    for second in first + 1..step.later.size {
+      while onward[place] != step.later[second] { place += 1 }
+      moved = moved.plus(step.ties[second].times(response.later[place]))
+      moves[second] = moves[second].plus(tie.times(response.later[place]))
+      place += 1
+    }
+
+    moves[first] = moved
+  }
+
+  moves
+}
+
+// Returns the inverse of each record's loop, which is how much more it would pull for each
+// picometer that its rise grew. An unchecked record's is zero, but for rounding.
+pub fn Equations.loop_weights(self) -> List<Wide> {
+  var responses = List.filled(@steps.size, Response {})
+  var to_benchmarks = List.filled(@steps.size, zero)
+  for at, step in reverse @steps {
+    moves = @neighbors_moves(step, responses)
+    var returned = zero
+    for place, tie in step.ties { returned = returned.plus(tie.times(moves[place])) }
+    to_benchmarks[at] = step.total_weight().minus(returned)
+    responses[at] = Response {
+      own: step.give.times(one.plus(step.give.times(returned))),
+      later: moves.map(moved => moved.times(step.give)),
+    }
+  }
+
+  @legs.map(leg => {
+    weight = leg.weight else return to_benchmarks[leg.to]
+    (first, second) = (min(leg.from, leg.to), max(leg.from, leg.to))
+    shared = responses[first].later[@steps[first].place_of(second)]
+    all_routes = responses[first].own.minus(shared).plus(responses[second].own.minus(shared))
+    weight.times(one.minus(weight.times(all_routes)))
+  })
+}
