@@ -1,5 +1,6 @@
 import ./plain_check
-import ./samples { Fieldbook }
+import ./record { datum, point_of }
+import ./samples { District, Fieldbook, lay_out }
 import ./survey
 
 fn Comparisons.all(self) -> List<Comparison?> { List.filled_by(@records.size, at => @at(at)) }
@@ -26,4 +27,62 @@ test "each record compares as it does in exact least squares" (book: Fieldbook) 
   (count, records) = (book.point_count(), book.records())
   expect Comparisons(count, records).all()
     == List.filled_by(records.size, at => plain_check.compare(count, records, at))
+}
+
+fn Comparisons.checked_indexes(self) -> List<Int> {
+  List.filled_by(@records.size, at => at).filter(at => @is_checked[at])
+}
+
+fn expect_exact_scores_without(book: Fieldbook, choice: u8) {
+  (count, records) = (book.point_count(), book.records())
+  comparisons = Comparisons(count, records)
+  checked = comparisons.checked_indexes()
+  if checked.is_empty() { return }
+  index = checked[choice % checked.size]
+  influence = comparisons.influence_of(index)
+  for other in checked.filter(other => other != index) {
+    rest = plain_check.without(records, other)
+    expect comparisons.score_without(influence, other)
+      == plain_check.compare(count, rest, index - Int(index > other))?.score
+  }
+}
+
+test "a record's score without another is the exact one" (book: Fieldbook, choice: u8) {
+  expect_exact_scores_without(book, choice)
+}
+
+test "a score of 13 digits that's just under a half rounds down" {
+  book = Fieldbook { markers: 3, spare_records: 10, lengths: :mixed, errors: :gross, seed: 5 }
+  expect_exact_scores_without(book, 4)
+}
+
+test "what remains compares as it would afresh, until nothing is checked" (district: District) {
+  network = lay_out(district)
+  var records = network.measurements.map(leg => Record {
+    line: 0,
+    from: point_of(leg.from),
+    to: point_of(leg.to),
+    rise: Int(leg.rise),
+    length: 10.pow(11) / leg.weight * 10.pow(12),
+  })
+
+  for at, marker in network.markers {
+    rise = marker.fixed_height else continue
+    records.push(Record { line: 0, from: datum, to: point_of(u32(at)), rise, length: 0 })
+  }
+
+  count = network.markers.size + 1
+  var comparisons = Comparisons(count, records)
+  while records.size > network.markers.size {
+    checked = comparisons.checked_indexes()
+    index = checked[Int(district.seed % u64(checked.size))]
+    comparisons.leave_out(comparisons.influence_of(index))
+    records.remove(index)
+    expect comparisons.records == records
+    if records.size % 10 == 0 {
+      expect comparisons.all() == Comparisons(count, records).all()
+    }
+  }
+
+  expect comparisons.checked_indexes().is_empty()
 }

@@ -44,3 +44,18 @@ pub inline fn Wide.over(self, divisor: Wide) -> Wide {
   rest = @minus(divisor.times(Wide { high, low: 0.0 }))
   sum_of(high, rest.high / divisor.high)
 }
+
+pub inline fn Wide.sqrt(self) -> Wide {
+  if @high == 0.0 { return zero }
+  root = Wide { high: @high.sqrt(), low: 0.0 }
+  sum_of(root.high, @minus(root.times(root)).high / (2.0 * root.high))
+}
+
+// Rounds halves away from zero. Within a billionth of one counts as a half, so that the last digits
+// of the working don't decide how an exact half prints.
+pub inline fn Wide.rounded(self) -> Int {
+  (sign, size) = if @high < 0.0 { (-1, zero.minus(self)) } else { (1, self) }
+  whole = size.high.floor()
+  carry = (size.high - whole + size.low + 0.500_000_001).floor()
+  sign * [whole, carry].sum(part => part.to_int() else panic("it fits in an Int"))
+}

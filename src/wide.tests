@@ -22,7 +22,19 @@ test "a quotient is right to 30 digits" (a: Int, b: Int) {
   expect Wide(a).over(Wide(b)).times(Wide(b)).minus(Wide(a)).high.abs() <= F64(a).abs() * 1e-30
 }
 
+test "a root is right to the last digit of an Int" (number: Int) {
+  root = Wide(number / 2)
+  expect root.times(root).sqrt().rounded() == (number / 2).abs()
+}
+
+test "a quotient rounds to the nearest, with halves away from zero" (number: Int, divisor: u16) {
+  if divisor == 0 { return }
+  expect Wide(number / 2).over(Wide(divisor)).rounded()
+    == (number / 2).mul_div(1, divisor, :half_up)
+}
+
 test "a half that's worked out in thirds rounds as a half" {
-  third = one.over(Wide(3))
-  expect Wide(1_000_000).plus(third.over(Wide(2))).plus(third).minus(Wide(999_998)).high == 2.5
+  (third, start) = (one.over(Wide(3)), Wide(10.pow(each(0..19))))
+  half = start.plus(third.over(Wide(2))).plus(third).minus(start)
+  expect half.rounded() == 1 and zero.minus(half).rounded() == -1
 }
