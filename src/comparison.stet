@@ -37,7 +37,7 @@ pub type Comparisons {
   left_out: List<LeftOut> = [],  // the records that only the equations still have
 }
 
-fn Strain.score(self) -> Score {
+inline fn Strain.score(self) -> Score {
   // The ten turns picometers, squared and over picometers, into hundredths of a score, squared.
   Score.units(Wide(10).times(@pull).times(@pull).over(@loop_weight).sqrt().rounded())
 }
@@ -52,7 +52,7 @@ inline fn Strain.without(self, other: Strain, shared: Wide) -> Strain {
   }
 }
 
-fn Strain.comparison(self) -> Comparison {
+inline fn Strain.comparison(self) -> Comparison {
   Comparison {
     gap: Millimeters.units(@pull.over(@loop_weight.times(Wide(10.pow(7)))).rounded()),
     loop_length: Kilometers.units(wide.one.over(@loop_weight.times(Wide(10.pow(12)))).rounded()),
@@ -79,8 +79,12 @@ pub fn Comparisons.new(point_count: Size, take records: List<Record>) -> Compari
 }
 
 // Returns none for a record that isn't checked.
-pub fn Comparisons.at(self, index: Size) -> Comparison? {
-  if @is_checked[index] { @strains[index].comparison() } else { none }
+pub simd fn Comparisons.all(self) -> List<Comparison?> {
+  List.filled_by(@records.size, at => if @is_checked[at] {
+    @strains[at].comparison()
+  } else {
+    none
+  })
 }
 
 pub simd fn Comparisons.influence_of(self, index: Size) -> Influence {

@@ -3,12 +3,12 @@ import ./record { datum, point_of }
 import ./samples { District, Fieldbook, lay_out }
 import ./survey
 
-fn Comparisons.all(self) -> List<Comparison?> { List.filled_by(@records.size, at => @at(at)) }
-
 fn last_comparison(file: Str) -> Text {
   surveyed = survey.parse(file.replace(", ", "\n"))
+  surveyed.network.check_ties()
+  if surveyed.records.is_empty() { return "empty" }
   comparisons = Comparisons(surveyed.network.markers.size + 1, surveyed.records)
-  last = comparisons.at(surveyed.records.size - 1) else return "unchecked"
+  last = comparisons.all()[surveyed.records.size - 1] else return "unchecked"
   "{last.gap} {last.loop_length} {last.score}"
 }
 

@@ -1,6 +1,7 @@
 // A slow, plain model of the check, from the words of README.md. It's exact. It calls none of the
 // program's code.
 import big { Integer }
+import ./accuracy { Findings, Suspect }
 import ./comparison { Comparison, Kilometers, Millimeters, Score }
 import ./record { Record, datum }
 
@@ -89,5 +90,38 @@ pub fn compare(point_count: Size, records: [Record], index: Size) -> Comparison?
     gap: Millimeters.units(nearest(gap, scale.mul_int(10_000_000))),
     loop_length: Kilometers.units(nearest(around, scale.mul_int(1_000_000_000_000))),
     score: Score.units(nearest(half_hundredths.to_integer(), exact(2))),
+  }
+}
+
+fn is_failing(point_count: Size, records: [Record], index: Size, class: Score) -> Bool {
+  compare(point_count, records, index) is some(one) and one.score > class
+}
+
+pub fn findings(point_count: Size, whole: [Record], class: Score, worst: Size) -> Findings {
+  indexes = List.filled_by(whole.size, at => at)
+  unchecked = indexes.filter(at => not is_checked(point_count, whole, at))
+  var found = Findings {
+    class,
+    has_passed: unchecked.size < whole.size
+      and not indexes.any(at => is_failing(point_count, whole, at, class)),
+    unchecked_lines: unchecked.map(at => whole[at].line),
+  }
+
+  var records = copy whole
+  loop {
+    failing = indexes[..records.size].filter(at => is_failing(point_count, records, at, class))
+    found.more_fail = not failing.is_empty()
+    if failing.is_empty() or found.suspects.size == worst { return found }
+    (suspect, comparison) = failing
+      .filter_map(at => compare(point_count, records, at).map(one => (at, one)))
+      .sorted_by(((at, one)) => (-one.score, records[at].line))[0]
+    to_look_at = failing.filter(at => {
+      at == suspect
+        or not is_failing(point_count, without(records, at), suspect - Int(suspect > at), class)
+    })
+
+    lines = to_look_at.map(at => records[at].line)
+    found.suspects.push(Suspect { record: records[suspect], comparison, lines })
+    records.remove(suspect)
   }
 }

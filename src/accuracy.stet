@@ -1,0 +1,69 @@
+// Checks a survey against a class of accuracy, and finds the records to level again. It's given no
+// heights, and returns none.
+import ./comparison { Comparison, Comparisons, Influence, Score }
+import ./record { Record }
+
+// `lines` are those to look at, in order.
+pub data Suspect { record: Record, comparison: Comparison, lines: List<Size> }
+
+pub data Findings {
+  class: Score,
+  has_passed: Bool,
+  unchecked_lines: List<Size>,
+  suspects: List<Suspect> = [],
+  more_fail: Bool = false,  // even with the suspects left out
+}
+
+fn is_failing(score: Score?, class: Score) -> Bool { score is some(given) and given > class }
+
+// Returns the failing record with the highest score, and the earliest on a tie.
+fn find_suspect(all: [Comparison?], class: Score) -> (Size, Comparison)? {
+  var suspect: (Size, Comparison)? = none, to_beat = class
+  for index, one in all {
+    if one is some(comparison) and comparison.score > to_beat {
+      suspect = (index, comparison)
+      to_beat = comparison.score
+    }
+  }
+
+  suspect
+}
+
+fn lines_to_look_at(
+  remaining: Comparisons,
+  all: [Comparison?],
+  suspect: Influence,
+  class: Score,
+) -> List<Size> {
+  var lines = List<Size>()
+  for index, one in all {
+    if not is_failing(one?.score, class) { continue }
+    if index == suspect.index or not is_failing(remaining.score_without(suspect, index), class) {
+      lines.push(remaining.records[index].line)
+    }
+  }
+
+  lines
+}
+
+// The records have to be in the order of their lines, and tie every marker to a benchmark.
+pub fn check(point_count: Size, records: [Record], class: Score, most_suspects: Size) -> Findings {
+  var remaining = Comparisons(point_count, records)
+  var all = remaining.all(), unchecked_lines = List<Size>()
+  for index, one in all {
+    if one is none { unchecked_lines.push(records[index].line) }
+  }
+
+  has_passed = all.any(one => one is not none) and find_suspect(all, class) is none
+  var suspects = List<Suspect>()
+  while suspects.size < most_suspects and find_suspect(all, class) is some((index, comparison)) {
+    influence = remaining.influence_of(index)
+    lines = lines_to_look_at(remaining, all, influence, class)
+    suspects.push(Suspect { record: remaining.records[index], comparison, lines })
+    remaining.leave_out(influence)
+    all = remaining.all()
+  }
+
+  more_fail = find_suspect(all, class) is not none
+  Findings { class, has_passed, unchecked_lines, suspects, more_fail }
+}
