@@ -3,6 +3,9 @@
 import ./comparison { Comparison, Comparisons, Influence, Score }
 import ./record { Record }
 
+// The highest score that a record may have, in millimeters per root kilometer.
+pub type Class = Score where 0.01 <= it <= 1000, "has to be from 0.01 to 1000"
+
 // `lines` are those to look at, in order.
 pub data Suspect { record: Record, comparison: Comparison, lines: List<Size> }
 

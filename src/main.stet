@@ -3,11 +3,12 @@ import cli
 import cores
 import io
 import system
+import ./accuracy { Class, Findings }
 import ./adjustment { Outcome, Settings }
 import ./folding
 import ./network { Network, Picometers, Tolerance, Unanchored }
 import ./report
-import ./survey { InvalidLine, OverCapacity }
+import ./survey { InvalidLine, OverCapacity, Survey }
 import ./threads { ThreadCount }
 import ./verdict { benchmarks_are_kept }
 
@@ -21,19 +22,21 @@ data Options {
   threads: ThreadCount?,  // how many threads (default: one for each core, if the survey is large)
   tolerance: Tolerance = 10,  // the mean misfit that a settled marker may have, in picometers
   limit: Size = 500_000_000,  // the most adjustments that one thread may make
-  worst: Size = 10,  // how many of the measurements that fit worst to list
+  worst: Size = 10,  // how many of the measurements that fit worst to list, and how many suspects
+  class: Class?,  // check the survey against this class of accuracy, in mm per root kilometer
   fold_lines: Bool,  // settle the junctions first, which is the default
   no_fold: Bool,  // adjust every marker from the start, which is far slower if lines are long
   stats: Bool,  // print what each thread did, on standard error
 } where not (fold_lines and no_fold), "--fold-lines and --no-fold can't both be given"
 
-Options is cli.Cli { file as "FILE" }
+Options is cli.Cli { file as "FILE", class as "--class K" }
 
 table Exit    | code: u8 {
   settled     | 0
   at_limit    | 1
   bad_input   | 2
   output_lost | 3
+  failed      | 4
 }
 
 type EmptySurvey {}
@@ -70,6 +73,17 @@ fn starting_heights(edit network: Network, options: Options) -> List<Picometers>
   folded.unfold(outcome.heights)
 }
 
+// Returns none if there's no class to meet, or the run didn't settle.
+fn check_class(surveyed: Survey, outcome: Outcome, options: Options) -> Findings? {
+  if outcome.verdict is not :settled { return none }
+  accuracy.check(
+    surveyed.network.markers.size + 1,
+    surveyed.records,
+    try options.class,
+    options.worst,
+  )
+}
+
 fn stop(exit: Exit, message: Str) -> u8 {
   io.report(exit.code, "level: {system.unquoted_line(message)}")
 }
@@ -85,7 +99,10 @@ fn adjust_and_print(options: Options) -> u8 {
       and io.write_stdout returned _
   }
 
-  var surveyed = survey.read_from(io.reader_or_stdin(options.file?.path()))
+  var surveyed = survey.read_from(
+    io.reader_or_stdin(options.file?.path()),
+    keeps_records: options.class is not none,
+  )
   if surveyed.network.markers.is_empty() { fail EmptySurvey {} }
   start = starting_heights(edit surveyed.network, options) catch Unanchored(e) {
     return stop(:bad_input, "no measurements tie {surveyed.names.get(e.marker)} to a benchmark")
@@ -93,10 +110,13 @@ fn adjust_and_print(options: Options) -> u8 {
 
   network = surveyed.network
   outcome = adjust(network, start, options)
-  io.write_stdout(
-    report.results(surveyed, outcome, options.settings_for(network), options.worst)
-  ) catch e {
-    return stop(:output_lost, "the output is incomplete: {e}")
+  findings = check_class(surveyed, outcome, options)
+  var text = report.results(surveyed, outcome, options.settings_for(network), options.worst)
+  if findings is some(found) { text.add("\n{report.findings(surveyed, found)}") }
+  io.write_stdout(text) catch e { return stop(:output_lost, "the output is incomplete: {e}") }
+
+  if findings is some(found) and not found.has_passed {
+    return stop(:failed, "the survey isn't shown to meet class {found.class}")
   }
 
   if outcome.verdict is :settled { return Exit.settled.code }

@@ -1,7 +1,9 @@
 // Words the outcome of a run for a surveyor.
 import unicode
+import ./accuracy { Findings, Suspect }
 import ./adjustment { Outcome, Settings }
 import ./network { Measurement, Network, Picometers, weight_of_one_kilometer }
+import ./record { Record, marker_at }
 import ./survey { Survey }
 import ./worker { Tally }
 
@@ -138,6 +140,58 @@ pub fn results(survey: Survey, outcome: Outcome, settings: Settings, worst_count
   fits = worst_fits(survey.network, outcome.heights, worst_count)
   if not fits.is_empty() {
     text.add("\nMeasurements that fit worst:\n{fits_table(survey, fits)}")
+  }
+
+  text
+}
+
+// Writes two or more consecutive lines as a range, as in 2,4-6.
+fn line_ranges(lines: [Size]) -> Text {
+  var text = ""
+  for at, line in lines {
+    if at == 0 or lines[at - 1] != line - 1 {
+      text.add(if at == 0 { "{line}" } else { ",{line}" })
+    } else if lines.get(at + 1) != line + 1 {
+      text.add("-{line}")
+    }
+  }
+
+  text
+}
+
+fn record_text(survey: Survey, record: Record) -> Text {
+  to = survey.names.get(marker_at(record.to))
+  if record.is_benchmark() { return "benchmark {to}" }
+  "level {survey.names.get(marker_at(record.from))} {to}"
+}
+
+fn suspects_table(survey: Survey, suspects: [Suspect]) -> Text {
+  var rows: List<List<Text>> = [
+    ["line", "suspect", "gap (mm)", "loop (km)", "score", "look at lines"],
+  ]
+  for suspect in suspects {
+    rows.push([
+      "{suspect.record.line}",
+      record_text(survey, suspect.record),
+      "{suspect.comparison.gap}",
+      "{suspect.comparison.loop_length}",
+      "{suspect.comparison.score}",
+      line_ranges(suspect.lines),
+    ])
+  }
+
+  unicode.format_table(rows, [:right, :left, :right, :right, :right, :left])
+}
+
+// Returns what the check against a class found.
+pub fn findings(survey: Survey, found: Findings) -> Text {
+  verdict = if found.has_passed { "passed" } else { "FAILED" }
+  counts = "{survey.records.size - found.unchecked_lines.size} of {survey.records.size}"
+  var text = "Class {found.class} mm/sqrt(km): {verdict}. Records checked: {counts}.\n"
+  if not found.suspects.is_empty() { text.add(suspects_table(survey, found.suspects)) }
+  if found.more_fail { text.add("More records fail.\n") }
+  if not found.unchecked_lines.is_empty() {
+    text.add("Unchecked lines: {line_ranges(found.unchecked_lines)}\n")
   }
 
   text

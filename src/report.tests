@@ -9,6 +9,13 @@ test meters {
   -(i128(1) << 70)   => "-1180591620.71741"
 }
 
+test line_ranges {
+  [7]                      => "7"
+  [1, 2]                   => "1-2"
+  [1, 3]                   => "1,3"
+  [2, 4, 5, 6, 8, 9, 1000] => "2,4-6,8-9,1000"
+}
+
 test "fits are ranked by misfit for their length, and ties by line" {
   surveyed = parse("level a b 0.003 9000\nlevel a b -0.001\nlevel a b -0.001 250\nlevel a b 0")
   expect worst_fits(surveyed.network, [0, each(-9, 0, 9)], 3)
