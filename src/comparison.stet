@@ -1,6 +1,6 @@
 // Compares each record with the rest of its survey, as records are left out one by one.
 import ./equations { Equations }
-import ./loops
+import ./loops { is_only_tie }
 import ./record { Record }
 import ./wide { Wide }
 
@@ -62,6 +62,11 @@ inline fn Strain.comparison(self) -> Comparison {
 
 // Every marker has to be tied to a benchmark.
 pub fn Comparisons.new(point_count: Size, take records: List<Record>) -> Comparisons {
+  claim result.records == records and result.is_checked.size == records.size
+  claim every index, is_checked in result.is_checked {
+    is_checked == not is_only_tie(point_count, records, index)
+  }
+
   equations = Equations(point_count, records)
   pulls = equations.pulls(records.map(record => Wide(record.rise)))
   loop_weights = equations.loop_weights()
@@ -80,6 +85,9 @@ pub fn Comparisons.new(point_count: Size, take records: List<Record>) -> Compari
 
 // Returns none for a record that isn't checked.
 pub simd fn Comparisons.all(self) -> List<Comparison?> {
+  claim result.size == @records.size
+  claim every index, one in result { @is_checked.get(index) == (one is not none) }
+
   List.filled_by(@records.size, at => if @is_checked[at] {
     @strains[at].comparison()
   } else {

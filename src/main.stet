@@ -99,6 +99,26 @@ fn adjust_and_print(options: Options) -> u8 {
       and io.write_stdout returned _
   }
 
+  claim if succeeds and result == 0 and options.class is some(wanted) {
+    last survey.read_from(keeps_records: true) returned given
+      and last accuracy.check(point_count, records, class) returned found
+      and point_count == given.network.markers.size + 1
+      and records == given.records
+      and class == wanted
+      and found.has_passed
+  }
+
+  // Only a settled run is checked, and the heights that are printed are the threads' own.
+  claim before accuracy.check(_, _, _, _) {
+    last adjustment.run returned judged and judged.verdict is :settled
+  }
+
+  claim before report.results(shown, printed, _, _) {
+    last adjustment.run returned judged
+      and printed.heights == judged.heights
+      and benchmarks_are_kept(shown.network, printed.heights)
+  }
+
   var surveyed = survey.read_from(
     io.reader_or_stdin(options.file?.path()),
     keeps_records: options.class is not none,
