@@ -41,7 +41,6 @@ fn find_suspect(all: [Comparison?], class: Score) -> (Size, Comparison)? {
 
   var suspect: (Size, Comparison)? = none, to_beat = class
   for index, one in all {
-    invariant are_within(all[..index], to_beat)
     invariant if suspect is some((at, worst)) {
       at < index
         and all[at] == worst

@@ -26,7 +26,6 @@ fn grow_tree(point_count: Size, records: [Record]) -> List<Branch> {
 
   var records_at = List.filled(point_count, List<Size>())
   for index, one in records {
-    invariant records_at.size == point_count
     invariant every done in records[..index] { done.from < point_count and done.to < point_count }
 
     records_at[one.from].push(index)
@@ -37,8 +36,6 @@ fn grow_tree(point_count: Size, records: [Record]) -> List<Branch> {
   branches[datum] = Branch { parent: datum, record: none, depth: 0 }
   waiting.push_back(datum)
   while waiting.pop_front() is some(parent) {
-    invariant is_growing(branches, records)
-
     depth = branches[parent]?.depth else panic("a waiting point has been reached")
     for index in records_at[parent] {
       invariant is_growing(branches, records) and branches[parent]?.depth == depth
@@ -100,7 +97,6 @@ pub fn find_checked(point_count: Size, records: [Record]) -> List<Bool> {
   tree = grow_tree(point_count, records)
   var skips = List.filled_by(point_count, point => u32(point))
   for index, one in records {
-    invariant are_skips(tree, skips)
     invariant every top in 1..tree.size {
       (skips[top] != top) == is_bypassed(tree, records, top, index)
     }

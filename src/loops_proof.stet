@@ -114,11 +114,6 @@ proof fn a_cut_has_no_bypass(tree: [Branch], records: [Record], is_marked: [Bool
   }
 }
 
-proof fn a_cut_shows_an_only_tie(is_marked: List<Bool>, records: [Record], index: Int) {
-  require are_cut_off(is_marked, records, index)
-  claim is_only_tie(is_marked.size, records, index)
-}
-
 proof fn only_ties_are_branches_with_no_bypass(tree: [Branch], records: [Record], index: Size) {
   require is_tree(tree, records), index < records.size, tree.size <= 1 << 48
   claim is_only_tie(tree.size, records, index)
@@ -129,7 +124,6 @@ proof fn only_ties_are_branches_with_no_bypass(tree: [Branch], records: [Record]
       and not is_bypassed(tree, records, top, records.size) {
     spec is_marked = range_list(0, tree.size).map(point => is_below(tree, top, point))
     prove is_marked[top]
-    a_cut_shows_an_only_tie(is_marked, records, index)
   } else {
     prove every is_marked: List<Bool> {
       not (is_marked.size == tree.size and are_cut_off(is_marked, records, index))
