@@ -25,7 +25,7 @@ line  from    to      measured (m)  misfit (mm)  mm/sqrt(km)
 ```
 
 A misfit is the measured rise less the adjusted one. The exit code is 0 if the run settled, 1 if it
-reached its limit, 2 for bad input, and 3 if output was lost.
+reached its limit, 2 for bad input, 3 if output was lost, and 4 if the survey failed `--class`.
 
 ## The survey
 It's read from a file or from standard input. Every number is in meters.
@@ -45,10 +45,47 @@ no misfit. If a name is listed twice in the heights, retype it.
 | `--threads N` | one per 250 markers, up to one per core | From 1 to 256 |
 | `--tolerance N` | 10 | The weighted mean misfit that a settled marker may have, in picometers |
 | `--limit N` | 500000000 | The most adjustments that one thread may make in each run. The default takes 15 to 30 s a run, or far longer if the threads mostly wait for mail |
-| `--worst N` | 10 | How many measurements to list |
+| `--worst N` | 10 | How many measurements to list, and how many suspects |
+| `--class K` | | Checks the survey against a class of K mm per root kilometer, from 0.01 to 1000 with at most two decimals |
 | `--fold-lines` | on | Settles the junctions alone first, and starts a second run from their heights |
 | `--no-fold` | | Makes one run, on all the markers. It can't be given with `--fold-lines` |
 | `--stats` | | Prints each thread's adjustments and mail on standard error, in a table for each run |
+
+## Checking against a class
+`--class 3` adds a check to the output of a settled run. For the example above, it's:
+
+```
+Class 3.00 mm/sqrt(km): FAILED. Records checked: 9 of 9.
+line  suspect      gap (mm)  loop (km)  score  look at lines
+  10  level D2 D4     -9.95      2.175   6.75  10
+```
+
+Each *record*, which is a measurement or a benchmark, is compared with the rest of the survey.
+- It's *checked* if every marker would still be tied to a benchmark without it. The others, such as a spur that's
+  leveled once, follow `Unchecked lines:`. **A blunder in one of those can't be seen.**
+- Its *gap* is its rise or height, less the one that least squares gives without it.
+- Its *loop* is its own length, 0 for a benchmark, plus that of the other routes between its ends. Those combine
+  like resistances: lengths add end to end, and their inverses add side by side. The benchmarks count as one
+  point, and a benchmark's routes lead to the other benchmarks.
+- Its *score* is the size of its gap in mm, over the root of its loop in km. It *fails* if that, rounded to two
+  decimals, is over K.
+
+The survey has `passed` if some record is checked and none fails. That verdict, the counts and the unchecked lines
+are about the whole survey.
+
+One blunder makes its neighbors fail too, so suspects are found one at a time. The *suspect* is the failing record
+with the highest rounded score, and the earliest line on a tie. It's then left out, and what remains is judged
+afresh, until nothing fails or `--worst` suspects are listed. `More records fail.` says that the list was cut short.
+
+**Level again, or look up, all of a suspect's lines to look at.** They're its own, and that of each other failing
+record without which it would be unchecked or wouldn't fail. Any of them could hold the blunder, as any leg of a
+plain loop could. The printed heights still have every record in them, suspects too.
+
+The check solves the equations for itself, so gaps and scores are those of exact least squares to within 0.01, however
+far off the settled heights are. **That holds while all the lengths add up to at most 10^9 times the shortest, and
+no gap is over 1,000 km.** With legs of 1 m, that's a million kilometers of leveling. Beyond it, a gap, a loop
+or a score may be off by about 10^-31 of itself, times the square of that ratio. These limits are worked out by
+hand, and tried on rings. Which records are checked doesn't depend on the lengths at all.
 
 ## How close a settled run is
 "Settled" says that each marker is within tolerance, and what's left at the markers adds up. Folding
@@ -103,6 +140,18 @@ The time depends most on how far apart the benchmarks are, and how uneven the le
 `python3 test/districts.py FOLDER` writes the first three. These times are with AVX-512, and AVX2 takes
 about a quarter longer.
 
+The check finds the unchecked records from the network's shape (src/loops.stet). It eliminates the markers once, in
+numbers of 31 digits, which gives every gap and loop (src/equations.stet). Each suspect then takes one more
+solution (src/comparison.stet). It uses one core, and with ten suspects it adds:
+
+| Network | Markers | Time | Memory in all |
+|-|-:|-|-|
+| A ring dike, leveled out and back | 20,000 | 0.2 s | 27 MB |
+| A dike of cross sections | 30,000 | 0.2 to 0.4 s | 36 MB |
+| A grid | 40,000 | 1.5 s | 75 MB |
+| A grid | 490,000 | 70 s | 1.2 GB |
+| A grid | 1,000,000 | over 4 minutes | 2.6 GB |
+
 ## What's proved, checked and tested
 **Proved,** of the real workers, for any network and number of threads, any order of turns, and mail that's
 delayed and reordered in any way (src/team.stet):
@@ -145,3 +194,18 @@ that folding gives a good start; and the rest of reading the survey, printing th
 385 markers, lengths from 1 m to 1,000 km, and errors from a nanometer to 1,000 km. On those, a whole turn
 has to end where single steps do, each of which moves the marker that's worst by the exact books.
 test/full_size.py runs up to 40,000 markers on real threads, folded and not.
+
+**Proved of the check,** whatever the lengths:
+- Of the records that it's given, it finds one unchecked exactly when leaving that out would cut some markers off
+  from every benchmark (src/loops.stet).
+- A survey passes exactly when some record is checked, and no score that was worked out is over the class. It has
+  a suspect, or more records that fail, exactly when some score is over it (src/accuracy.stet).
+- Of the scores that it's given, the search for a suspect picks the highest that fails, and the earliest on a tie.
+- With `--class`, a run only exits with 0 if it settled, and the records that were read passed that class.
+- Only a settled run is checked. The heights that go to be printed are those that the threads ended with, and have
+  each benchmark at its height (src/main.stet).
+
+The gaps, loops and scores themselves are only tested. So are the lines to look at, judging afresh without a suspect,
+reading the file into records, and printing the check. Drawn surveys of up to 12 markers, with lengths from 1 m to
+1,000 km, have to match a model in exact integers to the last digit (src/plain_check.tests).
+test/full_size_check.py finds ten blunders in each of the first three networks above.
