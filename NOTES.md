@@ -1,12 +1,15 @@
 # Notes
 
 ## Open questions
-None.
+- Should a benchmark start from the file of `--start`? Its ticket says that every listed marker does, but rule 2 says
+  that a benchmark never moves. So it keeps the survey's height, and its change shows how far that is from the file's.
+- Should a name with U+061C or U+2066 to U+2069 be refused? It's accepted, but tables drop the first and print the others
+  as U+FFFD. So `--start` doesn't find that marker in a saved output, and refuses one where two names printed alike.
 
 ## Rules that must always hold
 1. No correction is lost or counted twice: once the mail is drained, each marker's imbalance is exactly
    what the measurements give for the adjusted heights.
-2. A benchmark never moves, folded or not.
+2. A benchmark never moves, folded or not, whatever height `--start` gives it.
 3. A run is called settled only if every marker of the whole survey is within tolerance, folded or not.
    Otherwise it reports its limit.
 4. A run never ends while a thread is at work or a correction is in transit, and it does end once all
@@ -18,6 +21,7 @@ None.
 8. A record is listed as unchecked exactly when leaving it out would untie a marker, whatever the lengths.
 9. With `--class`, exit code 0 means that the run settled, some record is checked, and none fails.
 10. The check changes no height. A benchmark never moves, even a suspect one.
+11. What the check prints for a settled run doesn't depend on the file of `--start`.
 
 ## Other rules
 - An imbalance is that of weighted least squares: the weighted sum of a marker's misfits. A benchmark has none.
@@ -57,4 +61,10 @@ None.
 - A benchmark that no measurement names is unchecked, and so is the only benchmark of its part of a survey.
 - A survey with no checked record is FAILED, with no suspects and no `More records fail.`
 - A FAILED run also says so in one line on standard error.
+- A marker that the file of `--start` doesn't list is carried from the benchmarks, and never from an earlier height.
+- When lines are folded, only the junctions start from that file. The second run starts from the first one's heights.
+- A change is the rounded height less the file's exact one, and is then rounded itself.
+- Every row of that file has to be good, even one whose name the survey doesn't have. A comment isn't a row, and a line
+  of spaces is blank. With a heading and no rows, every marker is `new`.
+- Its heading and rows are refused for a stray line break, as a survey's lines are. Its other lines may hold anything.
 - Surveys come from trusted people, so nothing guards against one that's made to be slow or to print a lot.
