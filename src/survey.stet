@@ -11,6 +11,7 @@ const picometers_per_meter = 1_000_000_000_000
 const picometers_per_digit: List<Int> = List.filled_by(13, places => 10.pow(12 - places))
 const weight_of_one_meter = 1000 * weight_of_one_kilometer
 
+// What can be wrong with a line of a survey, or of an earlier run's heights.
 pub table Problem     | message: Str {
   not_utf8            | "the line isn't UTF-8"
   stray_line_break    | "a line has to end with LF or CR LF"
@@ -20,6 +21,8 @@ pub table Problem     | message: Str {
   bad_length          | "a length has to be from 1 to 1000000 m, with at most 12 decimals"
   same_marker         | "a measurement needs two different markers"
   repeated_benchmark  | "that benchmark already has a height"
+  unknown_row         | "expected a marker's name and its height"
+  repeated_name       | "that name is listed twice"
 }
 
 pub data InvalidLine { line: Size, problem: Problem }
@@ -79,7 +82,7 @@ inline fn usual_picometers(word: [u8]) -> Int? {
 
 fn picometers(word: Str) -> Int? { usual_picometers(word) else Meters.read(word)?.units }
 
-fn parse_height(word: Str) -> Reading {
+pub fn parse_height(word: Str) -> Reading {
   Reading.of(picometers(word) else fail Problem.bad_height) else fail Problem.bad_height
 }
 
@@ -144,9 +147,11 @@ fn Reader.add_measurement(edit self, start: Str, end: Str, reading: Str, meters:
 // An editor may show a new line after one of these, which a comment would otherwise swallow.
 fn is_line_break(char: Char) -> Bool { char is '\n'..='\r' | '\u{85}' | '\u{2028}' | '\u{2029}' }
 
+pub fn has_stray_line_break(line: Str) -> Bool { line.trim().chars.any(is_line_break) }
+
 fn Reader.add_record(edit self, bytes: [u8]) {
   text = bytes.utf8() else fail Problem.not_utf8
-  if text.trim().chars.any(is_line_break) { fail Problem.stray_line_break }
+  if has_stray_line_break(text) { fail Problem.stray_line_break }
 
   var words: [Str; 5] = [""; 5], count = 0
   for word in text.words() {
