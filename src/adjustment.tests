@@ -1,5 +1,6 @@
 import random
 import ./least_squares { best_heights }
+import ./network { Reading }
 import ./plain
 import ./samples { District, Sketch, Threads, draw, lay_out, triangle }
 import ./survey
@@ -23,6 +24,18 @@ test "a run settles within a nanometer of least squares" (sketch: Sketch, count:
   network = draw(sketch)
   settings = Settings { threads: count, tolerance: 1, limit: 1_000_000 }
   outcome = run(network, network.carried_heights(), settings)
+  expect outcome.verdict == :settled
+  for at, best in best_heights(network) { expect (F64(outcome.heights[at]) - best).abs() <= 1000.0 }
+}
+
+test "a run settles there from any earlier heights" (
+  sketch: Sketch,
+  count: Threads,
+  earlier: [Reading?; 12],
+) {
+  network = draw(sketch)
+  start = network.first_heights(copy earlier[..network.markers.size])
+  outcome = run(network, start, Settings { threads: count, tolerance: 1, limit: 1_000_000 })
   expect outcome.verdict == :settled
   for at, best in best_heights(network) { expect (F64(outcome.heights[at]) - best).abs() <= 1000.0 }
 }

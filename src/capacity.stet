@@ -1,9 +1,9 @@
 // Says which networks the exact sums have room for.
 import ./network { Network, Picometers, largest_reading }
 
-// Neither the first heights nor the best ones give a misfit that's more than the network's span.
-// Steps overshoot, so these limits are 90 and 170 times below what a printed length and an
-// Imbalance can hold.
+// Neither carried heights nor the best ones give a misfit that's more than the network's span,
+// or twice that with an earlier run's. Steps overshoot, so these limits are 90 and 170 times below
+// what a printed length and an Imbalance can hold.
 const largest_span = i128(largest_reading) * 1_000_000
 const largest_imbalance = largest_span * 1_000_000_000_000
 

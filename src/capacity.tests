@@ -1,6 +1,7 @@
+import random
 import ./adjustment { Settings, run }
 import ./folding
-import ./network { Marker, Measurement }
+import ./network { Marker, Measurement, Reading }
 import ./samples { District, Sketch, Threads, draw, lay_out }
 
 // Multiplies the rises by all that there's room for, less some halvings, and then the weights.
@@ -31,6 +32,26 @@ test "no sum overflows in a network that there's just room for" (
   unfolded =
     folded.unfold(run(folded.junctions, folded.junctions.carried_heights(), settings).heights)
   for start in [network.carried_heights(), unfolded] {
+    expect run(network, start, settings).heights.all(height => height.abs() <= 10 * largest_span)
+  }
+}
+
+test "no sum overflows from the most extreme earlier heights either" (
+  sketch: Sketch,
+  district: District,
+  threads: Threads,
+  halvings: u8,
+  seed: u64,
+) {
+  network = filled_to_capacity(each(draw(sketch), lay_out(district)), halvings)
+  extremes: List<Reading?> = [none, -largest_reading, largest_reading]
+  var rng = random.new(seed)
+  earlier = network.markers.map(_ => extremes[rng.below(3)])
+
+  settings = Settings { threads, tolerance: 1, limit: 5000 }
+  folded = folding.fold(network)
+  unfolded = folded.unfold(run(folded.junctions, folded.first_heights(earlier), settings).heights)
+  for start in [network.first_heights(earlier), unfolded] {
     expect run(network, start, settings).heights.all(height => height.abs() <= 10 * largest_span)
   }
 }

@@ -5,7 +5,7 @@
 // misfit by length. That just picks the start, since the verdict comes from the whole network.
 part folding_sources
 
-import ./network { Marker, Measurement, Network, Picometers }
+import ./network { Marker, Measurement, Network, Picometers, Reading }
 
 // A tie's weight is this much finer than a measurement's, so that rounding doesn't add up in a
 // line.
@@ -145,6 +145,11 @@ pub fn fold(take network: Network) -> Folded {
     aside,
     measurements: proof_only(network.measurements),
   }
+}
+
+// Returns the junctions' first heights, given any earlier ones of the whole network's markers.
+pub fn Folded.first_heights(self, earlier: List<Reading?>?) -> List<Picometers> {
+  @junctions.first_heights(earlier.map(listed => @kept.map(marker => listed[marker])))
 }
 
 // Returns a height for every marker of the whole network, given those of the junctions.

@@ -16,6 +16,14 @@ test "spurs, lines and repeats are folded, and junctions are kept" {
   expect folded.junctions.measurements.size == 6
 }
 
+test "each junction starts from its own earlier height" {
+  pairs = ["a spur", "a b", "c line", "line d", "a c", "a d", "b c", "b d"]
+  network = survey.parse("benchmark a 0\n" + pairs.map(pair => "level {pair} 1").join("\n")).network
+
+  // The markers are a, spur, b, c, line and d.
+  expect fold(network).first_heights([1, 2, 3, none, 5, 6]) == [0, 3, 1_000_000_000_000, 6]
+}
+
 test "the junctions' best heights unfold to the whole network's" (sketch: Sketch) {
   drawn = draw(sketch)
 

@@ -234,3 +234,24 @@ pub fn Network.carried_heights(self) -> List<Picometers> {
 
   List.filled_by(heights.size, at => heights[at] else panic("every marker is tied"))
 }
+
+// Starts each free marker at its earlier height, if it has one. The others' heights are carried.
+pub fn Network.first_heights(self, earlier: List<Reading?>?) -> List<Picometers> {
+  claim result.size == @markers.size and every at, marker in @markers {
+    if marker.fixed_height is some(fixed) {
+      result[at] == fixed
+    } else if earlier is some(listed) and listed[at] is some(height) {
+      result[at] == height
+    } else {
+      result[at] == @carried_heights()[at]
+    }
+  }
+
+  var heights = @carried_heights()
+  listed = earlier else return heights
+  for at, marker in @markers {
+    if listed[at] is some(height) and marker.is_free() { heights[at] = height }
+  }
+
+  heights
+}

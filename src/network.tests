@@ -4,6 +4,13 @@ test "heights are carried along and against measurements" {
   expect triangle().carried_heights() == [1000, 2000, 3700]
 }
 
+test "an earlier height moves no benchmark, and isn't carried on to other markers" {
+  expect triangle().first_heights([7, 8, none]) == [1000, 8, 3700]
+  line = Network.new(triangle().markers, triangle().measurements[..2])
+  expect line.first_heights([none, 8, none]) == [1000, 8, 4000]
+  expect line.first_heights(none) == [1000, 2000, 4000]
+}
+
 test "a marker that isn't tied to a benchmark is refused" {
   network = Network.new(triangle().markers + [Marker {}], triangle().measurements)
   expect network.check_ties() fails Unanchored { marker: 3 }
