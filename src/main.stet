@@ -5,8 +5,9 @@ import io
 import system
 import ./accuracy { Class, Findings }
 import ./adjustment { Outcome, Settings }
+import ./earlier { InvalidRow, NoHeading }
 import ./folding
-import ./network { Network, Picometers, Tolerance, Unanchored }
+import ./network { Network, Picometers, Reading, Tolerance, Unanchored }
 import ./report
 import ./survey { InvalidLine, OverCapacity, Survey }
 import ./threads { ThreadCount }
@@ -16,7 +17,7 @@ import ./verdict { benchmarks_are_kept }
 const fewest_markers_per_thread = 250
 
 // Adjusts a leveling network, and prints its heights and the measurements that fit worst.
-// Each line of FILE is `benchmark NAME HEIGHT` or `level FROM TO RISE [LENGTH]`, in meters.
+// Each line of the survey is `benchmark NAME HEIGHT` or `level FROM TO RISE [LENGTH]`, in meters.
 data Options {
   file: cli.FileOrDash?,  // the survey, or else standard input
   threads: ThreadCount?,  // how many threads (default: one for each core, if the survey is large)
@@ -24,12 +25,15 @@ data Options {
   limit: Size = 500_000_000,  // the most adjustments that one thread may make
   worst: Size = 10,  // how many of the measurements that fit worst to list, and how many suspects
   class: Class?,  // check the survey against this class of accuracy, in mm per root kilometer
+  start: cli.File?,  // start from an earlier run's saved output, and show how each height changed
   fold_lines: Bool,  // settle the junctions first, which is the default
   no_fold: Bool,  // adjust every marker from the start, which is far slower if lines are long
   stats: Bool,  // print what each thread did, on standard error
 } where not (fold_lines and no_fold), "--fold-lines and --no-fold can't both be given"
 
-Options is cli.Cli { file as "FILE", class as "--class K" }
+Options is cli.Cli {
+  file as "FILE", class as "--class K", start as "--start FILE"
+}
 
 table Exit    | code: u8 {
   settled     | 0
@@ -54,7 +58,11 @@ fn adjust(network: Network, take start: List<Picometers>, options: Options) -> O
   outcome
 }
 
-fn starting_heights(edit network: Network, options: Options) -> List<Picometers> {
+fn starting_heights(
+  edit network: Network,
+  listed: List<Reading?>?,
+  options: Options,
+) -> List<Picometers> {
   // Only the survey as it was given can be refused, so folding has no say in that.
   claim fails == (Network.check_ties(old network) failed _)
   claim network.markers == old network.markers and network.measurements == old network.measurements
@@ -62,13 +70,15 @@ fn starting_heights(edit network: Network, options: Options) -> List<Picometers>
     result.size == network.markers.size and benchmarks_are_kept(network, result)
   }
 
+  claim if succeeds and options.no_fold { result == network.first_heights(listed) }
+
   network.check_ties()
-  if options.no_fold { return network.carried_heights() }
+  if options.no_fold { return network.first_heights(listed) }
 
   // The network is given up for this run, so that a mesh isn't in memory twice. The junctions
   // needn't settle, since the verdict comes from the run on the whole network.
   folded = folding.fold(replace(edit network, Network.new([], [])))
-  outcome = adjust(folded.junctions, folded.junctions.carried_heights(), options)
+  outcome = adjust(folded.junctions, folded.first_heights(listed), options)
   network = folded.whole_network()
   folded.unfold(outcome.heights)
 }
@@ -113,7 +123,25 @@ fn adjust_and_print(options: Options) -> u8 {
     last adjustment.run returned judged and judged.verdict is :settled
   }
 
-  claim before report.results(shown, printed, _, _) {
+  // The check is given only the survey and the options, so no earlier height can reach it.
+  claim before accuracy.check(point_count, records, class, most_suspects) {
+    last survey.read_from returned given
+      and point_count == given.network.markers.size + 1
+      and records == given.records
+      and options.class is some(wanted)
+      and class == wanted
+      and most_suspects == options.worst
+  }
+
+  claim before report.findings(shown, printed) {
+    last survey.read_from returned given
+      and last accuracy.check returned found
+      and printed == found
+      and shown.records == given.records
+      and shown.names == given.names
+  }
+
+  claim before report.results(shown, printed, _, _, _) {
     last adjustment.run returned judged
       and printed.heights == judged.heights
       and benchmarks_are_kept(shown.network, printed.heights)
@@ -124,14 +152,15 @@ fn adjust_and_print(options: Options) -> u8 {
     keeps_records: options.class is not none,
   )
   if surveyed.network.markers.is_empty() { fail EmptySurvey {} }
-  start = starting_heights(edit surveyed.network, options) catch Unanchored(e) {
+  listed = options.start.map(file => earlier.read_from(io.reader(file.path()), surveyed.names))
+  start = starting_heights(edit surveyed.network, listed, options) catch Unanchored(e) {
     return stop(:bad_input, "no measurements tie {surveyed.names.get(e.marker)} to a benchmark")
   }
 
   network = surveyed.network
   outcome = adjust(network, start, options)
   findings = check_class(surveyed, outcome, options)
-  var text = report.results(surveyed, outcome, options.settings_for(network), options.worst)
+  var text = report.results(surveyed, outcome, options.settings_for(network), options.worst, listed)
   if findings is some(found) { text.add("\n{report.findings(surveyed, found)}") }
   io.write_stdout(text) catch e { return stop(:output_lost, "the output is incomplete: {e}") }
 
@@ -151,6 +180,8 @@ fn main() -> u8 {
       InvalidLine(e) => "line {e.line}: {e.problem.message}"
       OverCapacity(_) => "the survey's rises and weights add up to too much for exact sums"
       EmptySurvey(_) => "the survey is empty"
+      InvalidRow(e) => "\"{e.file}\": line {e.line}: {e.problem.message}"
+      NoHeading(e) => "\"{e.file}\": no line begins `marker height (m)`"
     })
   }
 }

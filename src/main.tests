@@ -657,3 +657,213 @@ test "a class is from 0.01 to 1000, with at most two decimals" with scenarios {
       .contains("Class 1000.00 mm/sqrt(km): passed")
   })
 }
+
+const polder_next_year: Str = embed "../examples/polder-next-year.txt"
+
+fn run_from(saved: Str, options: Str, input: Str) -> CommandResult {
+  scenarios.write_file("old.txt", saved)
+  run_command("--start old.txt {options}", input: input)
+}
+
+const first_output = """
+  Settled: every imbalance is within 10 pm, and no correction is in transit.
+
+  marker  height (m)
+  SLUICE     2.15000  fixed
+  CHURCH    -0.42000  fixed
+  D1         3.35428
+  D2         3.50680
+  D3         3.41801
+  D4         3.27909
+
+  Measurements that fit worst:
+  line  from    to  measured (m)  misfit (mm)  mm/sqrt(km)
+    10  D2      D4      -0.23320        -5.49         5.01
+     8  CHURCH  D4       3.70120         2.11         2.52
+
+  Class 3.00 mm/sqrt(km): FAILED. Records checked: 9 of 9.
+  line  suspect      gap (mm)  loop (km)  score  look at lines
+    10  level D2 D4     -9.95      2.175   6.75  10
+
+  """
+
+const second_output = """
+  Settled: every imbalance is within 10 pm, and no correction is in transit.
+
+  marker  height (m)  change (mm)
+  SLUICE     2.15000         0.00  fixed
+  CHURCH    -0.42000         0.00  fixed
+  D1         3.35216        -2.12
+  D2         3.49246       -14.34
+  D3         3.41477        -3.24
+  D5         3.19237          new
+
+  Measurements that fit worst:
+  line  from    to      measured (m)  misfit (mm)  mm/sqrt(km)
+     7  CHURCH  D5           3.61200        -0.37         0.48
+     6  D3      CHURCH      -3.83510        -0.33         0.37
+
+  """
+
+test "--start shows how far each marker has moved, or that it's new" with scenarios {
+  with_tool(() => {
+    expect run_from(first_output, "--worst 2 {each("", "--no-fold")}", polder_next_year)
+      == CommandResult { stdout: second_output }
+  })
+}
+
+test "with nothing adjusted, the new measurements are held against the earlier heights"
+    with scenarios {
+  stdout = """
+    NOT SETTLED: a thread reached the limit of 0 adjustments, with 4 markers out of tolerance.
+
+    marker  height (m)  change (mm)
+    SLUICE     2.15000         0.00  fixed
+    CHURCH    -0.42000         0.00  fixed
+    D1         3.35428         0.00
+    D2         3.50680         0.00
+    D3         3.41801         0.00
+    D5         3.19270          new
+
+    Measurements that fit worst:
+    line  from  to  measured (m)  misfit (mm)  mm/sqrt(km)
+       5  D2    D3      -0.07790        10.89        15.40
+       4  D1    D2       0.14020       -12.32        15.28
+       9  D2    D5      -0.29980        14.30        13.63
+
+    """
+  stderr = "level: these heights aren't final. See --limit in --help\n"
+  with_tool(() => {
+    expect run_from(first_output, "--no-fold --limit 0 --worst 3", polder_next_year)
+      == CommandResult { exit_code: 1, stdout, stderr }
+  })
+}
+
+test "a run that starts from its own output shows no change" with scenarios {
+  stdout = """
+    Settled: every imbalance is within 10 pm, and no correction is in transit.
+
+    marker  height (m)  change (mm)
+    SLUICE     2.15000         0.00  fixed
+    CHURCH    -0.42000         0.00  fixed
+    D1         3.35216         0.00
+    D2         3.49246         0.00
+    D3         3.41477         0.00
+    D5         3.19237         0.00
+
+    Class 3.00 mm/sqrt(km): passed. Records checked: 9 of 9.
+
+    """
+  with_tool(() => {
+    expect run_from(second_output, "--class 3 --threads 2 --worst 0", polder_next_year)
+      == CommandResult { stdout }
+  })
+}
+
+test "a run can start from one that didn't settle" with scenarios {
+  stdout = """
+    Settled: every imbalance is within 10 pm, and no correction is in transit.
+
+    marker  height (m)  change (mm)
+    A          0.00000         0.00  fixed
+    B          1.01000        10.00
+    C          2.02000       -10.00
+
+    Measurements that fit worst:
+    line  from  to  measured (m)  misfit (mm)  mm/sqrt(km)
+       2  A     B        1.00000       -10.00        10.00
+       3  B     C        1.00000       -10.00        10.00
+       4  C     A       -2.03000       -10.00        10.00
+
+    """
+  with_tool(() => {
+    unsettled = run_command("--no-fold --limit 0", input: open_loop).stdout
+    expect run_from(unsettled, "--no-fold", open_loop) == CommandResult { stdout }
+  })
+}
+
+test "heights that were typed by hand can be settled from the start" with scenarios {
+  typed = "marker height (m)\r\nC 2.02\r\nB 1.01\r\nb 7"
+  stdout = """
+    Settled: every imbalance is within 10 pm, and no correction is in transit.
+
+    marker  height (m)  change (mm)
+    A          0.00000          new  fixed
+    B          1.01000         0.00
+    C          2.02000         0.00
+
+    """
+  with_tool(() => {
+    expect run_from(typed, "--no-fold --limit 0 --worst 0", open_loop) == CommandResult { stdout }
+  })
+}
+
+test "a bad file of heights is refused by its name and line" with scenarios {
+  with_tool(() => {
+    expect run_from("marker  height (m)\nB  1.01000\nC  2.02000\nB  1.01000\n", "", open_loop)
+      == refusal("\"old.txt\": line 4: that name is listed twice")
+    expect run_from("marker  height (m)\nB  1,01000\n", "", open_loop)
+      == refusal("\"old.txt\": line 2: {survey.Problem.bad_height.message}")
+    expect run_from(open_loop, "", open_loop)
+      == refusal("\"old.txt\": no line begins `marker height (m)`")
+    expect run_command("polder.txt --start x") == refusal("\"x\": no such file or folder")
+  })
+}
+
+test "an earlier height doesn't tie a marker" with scenarios {
+  with_tool(() => {
+    expect run_from(
+      "marker height (m)\nb 1\nc 2",
+      each("", "--no-fold"),
+      "benchmark a 0\nlevel b c 1",
+    ) == refusal("no measurements tie b to a benchmark")
+  })
+}
+
+test "a benchmark keeps the survey's height, and shows how far that is from the earlier one"
+    with scenarios {
+  saved = "marker height (m)\n堤 1.02\nb 2.00 fixed\n"
+  stdout = """
+    Settled: every imbalance is within 10 pm, and no correction is in transit.
+
+    marker  height (m)  change (mm)
+    堤         1.00000       -20.00  fixed
+    b          1.50000      -500.00
+
+    """
+  with_tool(() => {
+    expect run_from(saved, "--worst 0 {each("", "--no-fold")}", "benchmark 堤 1\nlevel 堤 b 0.5")
+      == CommandResult { stdout }
+  })
+}
+
+test "folded, the junctions start from the file, and the lines follow them" with scenarios {
+  pairs = ["a b", "a c", "a d", "b c", "b d", "c line", "line d"]
+  input = "benchmark a 0\n" + pairs.map(pair => "level {pair} 1\n").join("")
+  with_tool(() => {
+    result = run_from("marker height (m)\nline 9\nd 6\nc 4\na 3", "--limit 0 --worst 0", input)
+    expect result.stdout.lines()[3..] == [
+      "a          0.00000     -3000.00  fixed",
+      "b          1.00000          new",
+      "c          4.00000         0.00",
+      "d          6.00000         0.00",
+      "line       5.00000     -4000.00",
+    ]
+  })
+}
+
+test "the check is the same whatever heights a run starts from" (heights: [i16?; 8])
+    with scenarios {
+  var saved = "marker height (m)\n"
+  for at, name in ["C0", "C1", "C2", "C3", "T0", "T1", "T2", "P"] {
+    if heights[at] is some(height) { saved.add("{name} {height}\n") }
+  }
+
+  // With this tolerance, a run is settled wherever it starts.
+  options = each("", "--no-fold --tolerance 1000000000000000000")
+  with_tool(() => {
+    check = run_command("--class 3", input: misread_dike).stdout.cut_text("\nClass").1
+    result = run_from(saved, "--class 3 {options}", misread_dike)
+    expect result.exit_code == 4 and result.stdout.cut_text("\nClass").1 == check
+  })
+}

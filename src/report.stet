@@ -2,7 +2,7 @@
 import unicode
 import ./accuracy { Findings, Suspect }
 import ./adjustment { Outcome, Settings }
-import ./network { Measurement, Network, Picometers, weight_of_one_kilometer }
+import ./network { Measurement, Network, Picometers, Reading, weight_of_one_kilometer }
 import ./record { Record, marker_at }
 import ./survey { Survey }
 import ./worker { Tally }
@@ -14,11 +14,15 @@ const picometers_per_tick = 10_000_000
 // Leveling errors grow with that root, so this compares long and short measurements fairly.
 type Fit { index: Size, misfit: Picometers, scaled: F64 }
 
+// Returns the size of a length in ticks, with a half rounded up.
+inline fn ticks_in(length: Picometers) -> Int {
+  rounded = length.abs() + picometers_per_tick / 2
+  Int.of(rounded).map(small => small / picometers_per_tick) else Int(rounded / picometers_per_tick)
+}
+
 // Adds a length in the unit that has `places` decimals down to a tick.
 inline fn add_length(edit text: Text, length: Picometers, places: Size) {
-  rounded = length.abs() + picometers_per_tick / 2
-  ticks = Int.of(rounded).map(small => small / picometers_per_tick)
-    else Int(rounded / picometers_per_tick)
+  ticks = ticks_in(length)
   if length < 0 and ticks > 0 { text.push('-') }
   text.add_int(ticks / 10.pow(places))
   text.push('.')
@@ -46,15 +50,31 @@ fn verdict_text(outcome: Outcome, settings: Settings) -> Text {
   }
 }
 
-fn plain_heights_table(survey: Survey, heights: [Picometers]) -> Text {
+// This goes by the printed height, so it's what a surveyor gets by subtracting the two tables.
+fn change_since(earlier: Reading, height: Picometers) -> Picometers {
+  claim (earlier + result) % 10_000_000 == 0 and (earlier + result - height).abs() <= 5_000_000
+
+  height.sign() * i128(ticks_in(height)) * picometers_per_tick - earlier
+}
+
+fn plain_heights_table(
+  survey: Survey,
+  heights: [Picometers],
+  earlier: List<Reading?>? = none,
+) -> Text {
   var rows: List<List<Text>> = [["marker", "height (m)"]]
+  if earlier is not none { rows[0].push("change (mm)") }
   for at, marker in survey.network.markers {
     var row: List<Text> = [survey.names.get(at), meters(heights[at])]
+    if earlier is some(listed) {
+      row.push(listed[at].map(height => millimeters(change_since(height, heights[at]))) else "new")
+    }
+
     if not marker.is_free() { row.push("fixed") }
     rows.push(row)
   }
 
-  unicode.format_table(rows, [:left, :right])
+  unicode.format_table(rows, [:left, :right, :right])
 }
 
 fn heights_table(survey: Survey, heights: [Picometers]) -> Text {
@@ -134,9 +154,22 @@ fn fits_table(survey: Survey, fits: [Fit]) -> Text {
   unicode.format_table(rows, [:right, :left, :left, :right, :right, :right])
 }
 
-// Returns the verdict, the heights and the `worst_count` measurements that fit worst.
-pub fn results(survey: Survey, outcome: Outcome, settings: Settings, worst_count: Size) -> Text {
-  var text = "{verdict_text(outcome, settings)}\n{heights_table(survey, outcome.heights)}"
+// Returns the verdict, the heights and the `worst_count` measurements that fit worst. With an
+// earlier run's heights, it shows each marker's change too.
+pub fn results(
+  survey: Survey,
+  outcome: Outcome,
+  settings: Settings,
+  worst_count: Size,
+  earlier: List<Reading?>?,
+) -> Text {
+  heights = if earlier is none {
+    heights_table(survey, outcome.heights)
+  } else {
+    plain_heights_table(survey, outcome.heights, earlier)
+  }
+
+  var text = "{verdict_text(outcome, settings)}\n{heights}"
   fits = worst_fits(survey.network, outcome.heights, worst_count)
   if not fits.is_empty() {
     text.add("\nMeasurements that fit worst:\n{fits_table(survey, fits)}")

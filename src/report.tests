@@ -41,3 +41,18 @@ test "heights are laid out as any other table is" (markers: List<(u32, Int, Bool
   heights = [i128(0)] + markers.map(marker => i128(marker.1) * 1000)
   expect heights_table(surveyed, heights) == plain_heights_table(surveyed, heights)
 }
+
+fn change_text(earlier: Reading, height: Picometers) -> Text {
+  millimeters(change_since(earlier, height))
+}
+
+// The height is rounded first, and then the change.
+test change_text {
+  10_000_000, 5_000_000                       => "0.00"
+  -10_000_000, -5_000_000                     => "0.00"
+  -4_000_000, 4_000_000                       => "0.00"
+  4_999_999, 0                                => "0.00"
+  5_000_000, 4_000_000                        => "-0.01"
+  5_000_000, 5_000_000                        => "0.01"
+  1_000_000_000_000_000_000, -(i128(1) << 70) => "-1181591620717.41"
+}
