@@ -147,7 +147,7 @@ fn Reader.add_measurement(edit self, start: Str, end: Str, reading: Str, meters:
 // An editor may show a new line after one of these, which a comment would otherwise swallow.
 fn is_line_break(char: Char) -> Bool { char is '\n'..='\r' | '\u{85}' | '\u{2028}' | '\u{2029}' }
 
-pub fn has_stray_line_break(line: Str) -> Bool { line.trim().chars.any(is_line_break) }
+pub inline fn has_stray_line_break(line: Str) -> Bool { line.trim().chars.any(is_line_break) }
 
 fn Reader.add_record(edit self, bytes: [u8]) {
   text = bytes.utf8() else fail Problem.not_utf8
