@@ -1,0 +1,76 @@
+#!/usr/bin/env python3
+"""Levels whole districts again after they've sunk, and starts the built program from its own output."""
+import os
+import random
+import subprocess
+import sys
+import tempfile
+from decimal import Decimal
+
+sys.dont_write_bytecode = True
+import districts
+
+rng = random.Random(1)
+
+
+def run(survey, options, saved=None):
+    """Returns the exit code and the output."""
+    with tempfile.NamedTemporaryFile("w") as file:
+        file.write(saved or "")
+        file.flush()
+        command = [os.environ["PROGRAM"], *options.split(), *(["--start", file.name] if saved else [])]
+        done = subprocess.run(command, input=survey, capture_output=True, text=True, timeout=120)
+    assert done.stdout, (options, done.stderr)
+    return done.returncode, done.stdout
+
+
+def rows(output):
+    return [row.split() for row in output.split("\n\n")[1].splitlines()[1:]]
+
+
+def heights(output):
+    return {name: Decimal(height) for name, height, *_ in rows(output)}
+
+
+def a_year_later(survey, names):
+    """Sinks every marker by up to 20 mm, benchmarks too, and gives one in ten a new name."""
+    sunk = {name: Decimal(rng.randint(0, 2000)) / 100_000 for name in names}
+    renamed = {name: name + "x" * (rng.random() < 0.1) for name in names}
+    lines = []
+    for kind, name, *rest in map(str.split, survey.splitlines()):
+        if kind == "benchmark":
+            lines.append(f"benchmark {renamed[name]} {Decimal(rest[0]) - sunk[name]}\n")
+        else:
+            end, rise, meters = rest
+            lines.append(f"level {renamed[name]} {renamed[end]} {Decimal(rise) - sunk[end] + sunk[name]} {meters}\n")
+    return "".join(lines)
+
+
+for make in [districts.ring, districts.sections, districts.grid]:
+    first_survey = make(rng)
+    _, saved = run(first_survey, "")
+    earlier = heights(saved)
+    survey = a_year_later(first_survey, earlier)
+
+    # Among so many records, a few fail this class by chance.
+    _, afresh = run(survey, "--class 3")
+    best = heights(afresh)
+    for way in ["", "--no-fold"]:
+        code, output = run(survey, f"--class 3 {way}", saved)
+        assert (code, output.split("\n\n")[-1]) == (4, afresh.split("\n\n")[-1]), (make.__name__, way)
+        assert list(heights(output)) == list(best)
+        for name, height, change, *_ in rows(output):
+            # A height that's near a half may print either way.
+            assert abs(Decimal(height) - best[name]) <= Decimal("0.00001"), name
+            assert change == (f"{1000 * (Decimal(height) - earlier[name]):.2f}" if name in earlier else "new"), name
+
+    _, carried = run(survey, "--no-fold --limit 0")
+    start = {name: earlier[name] if name in earlier and not fixed else Decimal(height) for name, height, *fixed in rows(carried)}
+    code, output = run(survey, "--no-fold --limit 0", saved)
+    assert (code, heights(output)) == (1, start), make.__name__
+
+# The heaviest legs, between markers that start as far apart as they can, don't overflow.
+hub = "benchmark B 0\n" + "".join(f"level H S{n} 0 1\nlevel S{n} B 0 1\n" * 50 for n in range(2000))
+far = "marker height (m)\nH 1000000\n" + "".join(f"S{n} -1000000\n" for n in range(2000))
+code, output = run(hub, "--no-fold --threads 3", far)
+assert code == 0 and set(heights(output).values()) == {0}
