@@ -47,9 +47,43 @@ no misfit. If a name is listed twice in the heights, retype it.
 | `--limit N` | 500000000 | The most adjustments that one thread may make in each run. The default takes 15 to 30 s a run, or far longer if the threads mostly wait for mail |
 | `--worst N` | 10 | How many measurements to list, and how many suspects |
 | `--class K` | | Checks the survey against a class of K mm per root kilometer, from 0.01 to 1000 with at most two decimals |
+| `--start FILE` | | Starts from the heights in an earlier run's saved output, and shows each marker's change |
 | `--fold-lines` | on | Settles the junctions alone first, and starts a second run from their heights |
 | `--no-fold` | | Makes one run, on all the markers. It can't be given with `--fold-lines` |
 | `--stats` | | Prints each thread's adjustments and mail on standard error, in a table for each run |
+
+## Starting from an earlier run
+Save a run's output, and give it to next year's run to see where the dike has sunk.
+
+    tmp/level examples/polder.txt > tmp/last-year.txt
+    tmp/level examples/polder-next-year.txt --start tmp/last-year.txt --worst 0
+
+```
+Settled: every imbalance is within 10 pm, and no correction is in transit.
+
+marker  height (m)  change (mm)
+SLUICE     2.15000         0.00  fixed
+CHURCH    -0.42000         0.00  fixed
+D1         3.35216        -2.12
+D2         3.49246       -14.34
+D3         3.41477        -3.24
+D5         3.19237          new
+```
+
+A change is the printed height less the one in the file, and `new` says that the file doesn't list that marker.
+
+Each marker that's listed starts at its earlier height, and the others start as usual. **A benchmark keeps the
+survey's height,** so a change there means that the two surveys give it different heights. When lines are folded,
+it's the junctions that start from the file. With `--no-fold --limit 0` nothing is adjusted, so the worst fits show
+how the new measurements fit the earlier heights.
+
+The earlier run needn't have settled, and only its heights are read. They follow the first line whose words begin
+`marker height (m)`, and end at a blank line or the file's end. A row is a name and a height, spelled and bounded as
+in a survey. Further words are ignored, and so are names that the survey doesn't have. A file that can't be read,
+lacks that heading, has a bad row or lists a name twice is refused, with exit code 2.
+
+From last year's heights, a run takes about as long as usual, and a tenth more memory. A start that's far off takes
+longer, above all with `--no-fold`.
 
 ## Checking against a class
 `--class 3` adds a check to the output of a settled run. For the example above, it's:
@@ -172,6 +206,17 @@ delayed and reordered in any way (src/team.stet):
   folding has no say. That the search finds them, and names the first, is only tested.
 - No accepted survey has a name with one of the invisible characters (src/names.stet). That other names are
   accepted is only tested.
+
+**Proved of `--start`:**
+- With `--no-fold`, the first heights have each benchmark at the survey's height, each other listed marker at its
+  earlier one, and the rest where they'd be without the option (src/network.stet).
+- The check is given just the survey's records, its count of markers, the class and `--worst`. What it finds goes
+  unchanged to be printed (src/main.stet).
+- A change, before it's rounded, is the distance from the earlier height to the 0.01 mm that's nearest the new one
+  (src/report.stet).
+
+Reading the file, matching its names, giving each junction its own earlier height and printing the changes are only tested.
+test/full_size_start.py levels the first three networks above again, after they've sunk.
 
 **Where those proofs stop:**
 - A thread is proved to post each of its worker's envelopes once, to the mailbox that it's for, and to hand
