@@ -187,70 +187,69 @@ solution (src/comparison.stet). It uses one core, and with ten suspects it adds:
 | A grid | 1,000,000 | over 4 minutes | 2.6 GB |
 
 ## What's proved, checked and tested
-**Proved,** of the real workers, for any network and number of threads, any order of turns, and mail that's
-delayed and reordered in any way (src/team.stet):
+**Two gaps apply to every proof here:**
+- Reading the files and printing the results are only tested. So is passing `--tolerance`, `--limit`, `--threads` and the
+  heights of `--start` on to the threads.
+- No proof rules out a crash, such as an overflow. A survey is refused unless it's within the bounds in
+  src/capacity.stet, but that those leave room enough is only tested.
+
+**Proved of the threads,** for any network, any number of threads, any order of turns, and mail that's delayed and
+reordered in any way (src/team.stet):
 - No correction is lost or counted twice. Once the mail is drained, each imbalance equals the value
-  recomputed from the measurements, and no worker has moved a benchmark.
-- No worker stops while another is at work or a correction is unsent or in transit. Until then there's
+  recomputed from the measurements, and no benchmark has moved.
+- No thread stops while another is at work, or while a correction is unsent or in transit. Until then there's
   exactly one token. Once all is quiet, it says so within three laps (src/safra_proof.stet).
-- An outbox is emptied into at most one letter for each thread, with at most one correction for a marker
+- Each time a thread sends its mail, another thread gets at most one letter, with at most one correction for a marker
   (src/ledger.stet).
-- The marker that's picked for each step has its region's worst estimated misfit, to 20 bits. Only one
-  whose estimate is at most 0.1% over the tolerance can be passed over (src/steering.stet). A worker
-  only rests at its limit, or when the worst estimate that it hasn't passed over is under the tolerance.
+- Each letter is posted once, to the thread that it's for, and a thread takes in all that it collects. That a waiting
+  thread is woken is only tested (src/threads.stet).
+- Going by its estimates, to six digits, a thread adjusts its worst marker first. Unless it's at its limit, it only rests
+  when its worst marker is within tolerance. Both rules may pass over a marker that's at most 0.1% over the tolerance
+  (src/steering.stet). That the estimates follow the exact imbalances is only tested.
 
-**Also proved,** folded or not:
-- Every run starts with each benchmark at its height, and the last run is on just the markers and
+**Proved whether lines are folded or not:**
+- The run that gives the printed heights starts with each benchmark at its height, and is on just the markers and
   measurements that were read (src/main.stet, src/folding.stet).
-- Once a survey is read, it's refused exactly when the search for untied markers fails on the whole of it, so
-  folding has no say. That the search finds them, and names the first, is only tested.
-- No accepted survey has a name with one of the invisible characters (src/names.stet). That other names are
-  accepted is only tested.
+- Folding has no say in whether a survey is refused for a marker that isn't tied to a benchmark. Finding those markers,
+  and naming the first, are only tested.
+- No accepted survey has a name with one of the invisible characters in rule 7 of NOTES.md (src/names.stet). That other
+  names are accepted is only tested.
+- A run is called settled exactly when every recomputed imbalance is within tolerance. Otherwise it counts just the
+  markers that aren't (src/verdict.stet).
+- The exit code is only 0 if the whole survey is settled and the output was written.
 
-**Proved of `--start`:**
-- With `--no-fold`, the first heights have each benchmark at the survey's height, each other listed marker at its
-  earlier one, and the rest where they'd be without the option (src/network.stet).
-- The check is given just the survey's records, its count of markers, the class and `--worst`. What it finds goes
-  unchanged to be printed (src/main.stet).
-- A change, before it's rounded, is the distance from the earlier height to the 0.01 mm that's nearest the new one
-  (src/report.stet).
+**Checked on every run.** The program panics if one of these fails, and the checks are proved to miss no breach:
+- Before the threads start, each free marker belongs to one thread, and no benchmark to any.
+- Before any height is printed, as many letters were received as sent, no benchmark has moved, and each imbalance equals
+  the recomputed one.
+- A run that isn't settled has a thread at its limit.
 
-Reading the file, matching its names, giving each junction its own earlier height and printing the changes are only tested.
-test/full_size_start.py levels the first three networks above again, after they've sunk.
-
-**Where those proofs stop:**
-- A thread is proved to post each of its worker's envelopes once, to the mailbox that it's for, and to hand
-  its worker each message that it collects. That a waiting thread is woken is only tested (src/threads.stet).
-- That the estimates follow the exact imbalances is only tested, and so are the guards against rounding.
-  They decide which marker is worst and whether a worker is at work, but can't spoil the books.
-- They're about calls that return, so they don't rule out a panic, such as an overflow. A survey is
-  refused unless it's within the bounds in src/capacity.stet. That those leave room enough is only tested.
-
-**Checked on every run.** Before the threads start, each free marker has to be in one region, and each
-benchmark in none. Before any height is printed, as many letters have to be received as sent, no benchmark
-may have moved, each imbalance has to equal the recomputed one, and a run that isn't settled has to have
-a thread at its limit. If not, the program panics. These checks are proved to miss no breach.
-The verdict is proved too: a run is called settled exactly when every recomputed imbalance is within tolerance,
-and otherwise it counts just the markers that aren't (src/verdict.stet). A run only exits with 0 if the
-whole survey is settled and its output was written.
-
-**Only tested:** that runs end, that the waves die down and that the heights are those of least squares;
-that folding gives a good start; and the rest of reading the survey, printing the results and the other exit codes. The drawn networks have up to
-385 markers, lengths from 1 m to 1,000 km, and errors from a nanometer to 1,000 km. On those, a whole turn
-has to end where single steps do, each of which moves the marker that's worst by the exact books.
+**Only tested:** that runs end, and how soon; that the heights are those of least squares; that folding gives a good
+start; and the other exit codes. The tests draw networks of up to 385 markers, with lengths from 1 m to 1,000 km, and
+errors from a nanometer to 1,000 km. On those, each step has to move the marker that's worst by the exact imbalances.
 test/full_size.py runs up to 40,000 markers on real threads, folded and not.
 
-**Proved of the check,** whatever the lengths:
-- Of the records that it's given, it finds one unchecked exactly when leaving that out would cut some markers off
-  from every benchmark (src/loops.stet).
-- A survey passes exactly when some record is checked, and no score that was worked out is over the class. It has
-  a suspect, or more records that fail, exactly when some score is over it (src/accuracy.stet).
-- Of the scores that it's given, the search for a suspect picks the highest that fails, and the earliest on a tie.
-- With `--class`, a run only exits with 0 if it settled, and the records that were read passed that class.
-- Only a settled run is checked. The heights that go to be printed are those that the threads ended with, and have
-  each benchmark at its height (src/main.stet).
+**Proved of `--start`:**
+- A benchmark keeps the survey's height, whatever the file says.
+- With `--no-fold`, the starting heights are worked out rightly from the earlier heights that are passed on. A free marker
+  gets its earlier height, or its usual start if it has none (src/network.stet). That `--limit 0` then prints those
+  heights is only tested, and so is where the junctions start when lines are folded.
+- What `--class` finds doesn't depend on the file (src/main.stet).
+- A change is the new height, rounded to the nearest 0.01 mm, less the earlier one (src/report.stet). That both heights
+  are the right marker's is only tested, and so is which markers are `new`.
 
-The gaps, loops and scores themselves are only tested. So are the lines to look at, judging afresh without a suspect,
-reading the file into records, and printing the check. Drawn surveys of up to 12 markers, with lengths from 1 m to
-1,000 km, have to match a model in exact integers to the last digit (src/plain_check.tests).
-test/full_size_check.py finds ten blunders in each of the first three networks above.
+test/full_size_start.py levels the first three networks above again, after they've sunk.
+
+**Proved of `--class`,** whatever the lengths:
+- A record is unchecked exactly when leaving it out would cut some markers off from every benchmark (src/loops.stet).
+- A survey passes exactly when some record is checked, and no score is over the class. It has a suspect, or
+  `More records fail.`, exactly when some score is over the class (src/accuracy.stet).
+- The search for a suspect picks the highest score that fails, and the earliest on a tie. That the table then names
+  the record with that score is only tested.
+- The exit code is only 0 if the run settled, and the survey passed that class.
+- Only a settled run is checked, and the check changes no height (src/main.stet).
+
+**The gaps, loops and scores themselves are only tested.** So are the lines to look at, and judging afresh without a
+suspect. Drawn surveys of up to 12 markers, with lengths from 1 m to 1,000 km, have to match a model in exact integers
+to the last digit (src/plain_check.tests). test/full_size_check.py finds ten blunders in each of the first three
+networks above.
