@@ -867,3 +867,65 @@ test "the check is the same whatever heights a run starts from" (heights: [i16?;
     expect result.exit_code == 4 and result.stdout.cut_text("\nClass").1 == check
   })
 }
+
+test "a floor that sank shows it, however loosely it's tied" with scenarios {
+  saved = """
+    Settled: every imbalance is within 10 pm, and no correction is in transit.
+
+    marker  height (m)
+    BM         0.00000  fixed
+    P0         1.00000
+    P1         1.10000
+    P2         1.20000
+    P3         1.30000
+
+    """
+  input = """
+    benchmark BM 0
+    level BM P0 0.99 500000
+    level P0 P1 0.1 1
+    level P0 P2 0.2 1
+    level P0 P3 0.3 1
+    level P1 P2 0.1 1
+    level P1 P3 0.2 1
+    level P2 P3 0.1 1
+
+    """
+  stdout = """
+    Settled: every imbalance is within 10000 pm, and no correction is in transit.
+
+    marker  height (m)  change (mm)
+    BM         0.00000         0.00  fixed
+    P0         0.99000       -10.00
+    P1         1.09000       -10.00
+    P2         1.19000       -10.00
+    P3         1.29000       -10.00
+
+    """
+  with_tool(() => {
+    expect run_from(saved, "--tolerance 10000 --threads 1 --worst 0", input)
+      == CommandResult { stdout }
+  })
+}
+
+test "a floor that settles at once does so with --start too" with scenarios {
+  verdict = "Settled: every imbalance is within 10 pm, and no correction is in transit.\n\n"
+  var input = "benchmark BM 0\nlevel BM P0 0.99 10000\n", named: List<Int> = [0]
+  for from in 0..36 {
+    for to in [from + 1, from + 6] {
+      if to >= 36 or (to == from + 1 and to % 6 == 0) { continue }
+      input.add("level P{from} P{to} 0 1\n")
+      named.push_unique(to)
+    }
+  }
+
+  names = named.map(at => "P{at}".pad_end(11))
+  saved = "{verdict}marker  height (m)\nBM         0.00000  fixed\n"
+    + names.map(name => "{name}1.00000\n").join("")
+  stdout = "{verdict}marker  height (m)  change (mm)\nBM         0.00000         0.00  fixed\n"
+    + names.map(name => "{name}0.99000       -10.00\n").join("")
+  with_tool(() => {
+    expect run_from(saved, "--limit 100000 --threads 1 --worst 0", input)
+      == CommandResult { stdout }
+  })
+}
