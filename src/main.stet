@@ -6,7 +6,7 @@ import system
 import ./accuracy { Class, Findings }
 import ./adjustment { Outcome, Settings }
 import ./earlier { InvalidRow, NoHeading }
-import ./folding
+import ./folding { Folded }
 import ./network { Network, Picometers, Reading, Tolerance, Unanchored }
 import ./report
 import ./survey { InvalidLine, OverCapacity, Survey }
@@ -116,6 +116,17 @@ fn adjust_and_print(options: Options) -> u8 {
       and records == given.records
       and class == wanted
       and found.has_passed
+  }
+
+  // Unless the limit is 0, each run starts from heights that come from this year's survey alone.
+  claim before adjustment.run(adjusted, start, _) {
+    options.limit == 0
+      or (last Folded.unfold returned unfolded and start == unfolded)
+      or start == adjusted.carried_heights()
+  }
+
+  claim before Folded.unfold(_, junction_heights) {
+    last adjustment.run returned first and junction_heights == first.heights
   }
 
   // Only a settled run is checked, and the heights that are printed are the threads' own.

@@ -929,3 +929,47 @@ test "a floor that settles at once does so with --start too" with scenarios {
       == CommandResult { stdout }
   })
 }
+
+// A leg is 10^power meters long.
+type Power = Int where 0 <= it <= 6
+type Leg { from: Place, to: Place, millimeters: i16, power: Power }
+
+// Every marker hangs on marker 0, so a loose tie leaves them all loose together.
+fn tied_survey(tie: Power, legs: [Leg]) -> Text {
+  var input = "benchmark BM 0\nlevel BM 0 1 {10.pow(tie)}\n"
+  for at in 1..12 { input.add("level {at / 2} {at} 0 1\n") }
+  for leg in legs {
+    if leg.from == leg.to { continue }
+    input.add("level {leg.from} {leg.to} {leg.millimeters}e-3 {10.pow(leg.power)}\n")
+  }
+
+  input
+}
+
+fn words_without_changes(output: Str) -> List<Text> {
+  parts = output.split_text("\n\n").list()
+  rows = parts[1].lines().map(row => row.words().list()[..2].join(" "))
+  [parts[0], rows.join("\n"), parts[2]]
+}
+
+test "unless the limit is 0, --start only adds the changes" (
+  tie: Power,
+  legs: List<Leg>,
+  millimeters: [i16?; 12],
+  tolerance: Power,
+  limit: u8,
+) with scenarios {
+  var saved = "marker height (m)\n"
+  for name, listed in millimeters {
+    if listed is some(height) { saved.add("{name} {height}e-3\n") }
+  }
+
+  input = tied_survey(tie, legs)
+  limits = "--tolerance {100.pow(tolerance)} --limit {1 + Int(limit).pow(2)}"
+  options = "--threads 1 {limits} {each("", "--no-fold")}"
+  with_tool(() => {
+    (started, afresh) = (run_from(saved, options, input), run_command(options, input: input))
+    expect started.exit_code == afresh.exit_code
+    expect words_without_changes(started.stdout) == words_without_changes(afresh.stdout)
+  })
+}

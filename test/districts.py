@@ -1,6 +1,6 @@
-"""Makes the three surveys of a whole district that the program is tuned on.
+"""Makes the three surveys of a whole district that the program is tuned on, and some harder ones.
 
-`python3 test/districts.py FOLDER [SEED]` saves them, for timing.
+`python3 test/districts.py FOLDER [SEED]` saves those three, for timing.
 """
 import math
 import random
@@ -44,6 +44,16 @@ def grid(rng, side=200, benchmark_count=40):
                     legs.append((f"P{x}-{y}", f"P{to_x}-{to_y}", rng.randint(100, 600)))
     places = rng.sample(range(side * side), benchmark_count)
     return survey(rng, [f"P{at % side}-{at // side}" for at in places], legs)
+
+
+def floor(rise, leg, tie, noise):
+    """Levels 50 by 50 markers, `leg` meters apart, with errors of `noise` mm, as in REVIEWS.md."""
+    rng = random.Random(rise)
+    lines = [f"benchmark BM 0\nlevel BM P0 {rise} {tie}\n"]
+    for at in range(2500):
+        for to in [at + 1] * (at % 50 < 49) + [at + 50] * (at < 2450):
+            lines.append(f"level P{at} P{to} {rng.gauss(0, noise / 1000):.5f} {leg}\n")
+    return "".join(lines)
 
 
 if __name__ == "__main__":

@@ -69,6 +69,21 @@ for make in [districts.ring, districts.sections, districts.grid]:
     code, output = run(survey, "--no-fold --limit 0", saved)
     assert (code, heights(output)) == (1, start), make.__name__
 
+# A floor of short legs sinks 10 mm as a whole, and only its long tie shows that.
+for leg, tie, noise, tolerance in [(1, 500_000, 0.03, 10), (1, 10_000, 0.03, 10), (5, 5000, 0, 10_000)]:
+    _, saved = run(districts.floor(1, leg, tie, noise), f"--tolerance {tolerance}")
+    survey = districts.floor(0.99, leg, tie, noise)
+    for way in ["", "--no-fold"]:
+        # The limit stands for the time. One thread needs about 700,000 adjustments without --start.
+        options = f"--tolerance {tolerance} {way}"
+        code, afresh = run(survey, f"{options} --threads 1 --limit 1000000")
+        started_code, output = run(survey, f"{options} --threads 1 --limit 1000000", saved)
+        assert (code, started_code) == (0, 0) and heights(output) == heights(afresh), (tie, way)
+
+        # Several threads leave the floor up to 0.1 mm off, with --start or without.
+        code, output = run(survey, options, saved)
+        assert code == 0 and abs(heights(output)["P0"] - Decimal("0.99")) < Decimal("0.0005"), (tie, way)
+
 # The heaviest legs, between markers that start as far apart as they can, don't overflow.
 hub = "benchmark B 0\n" + "".join(f"level H S{n} 0 1\nlevel S{n} B 0 1\n" * 50 for n in range(2000))
 far = "marker height (m)\nH 1000000\n" + "".join(f"S{n} -1000000\n" for n in range(2000))
