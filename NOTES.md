@@ -1,8 +1,6 @@
 # Notes
 
 ## Open questions
-- Should a benchmark start from the file of `--start`? Its ticket says that every listed marker does, but rule 2 says
-  that a benchmark never moves. So it keeps the survey's height, and its change shows how far that is from the file's.
 - Should a name with U+061C or U+2066 to U+2069 be refused? It's accepted, but tables drop the first and print the others
   as U+FFFD. So `--start` doesn't find that marker in a saved output, and refuses one where two names printed alike.
 
@@ -22,6 +20,7 @@
 9. With `--class`, exit code 0 means that the run settled, some record is checked, and none fails.
 10. The check changes no height. A benchmark never moves, even a suspect one.
 11. What the check prints for a settled run doesn't depend on the file of `--start`.
+12. Unless the limit is 0, earlier heights never spoil this year's heights, or keep them from settling.
 
 ## Other rules
 - An imbalance is that of weighted least squares: the weighted sum of a marker's misfits. A benchmark has none.
@@ -62,7 +61,8 @@
 - A survey with no checked record is FAILED, with no suspects and no `More records fail.`
 - A FAILED run also says so in one line on standard error.
 - A marker that the file of `--start` doesn't list is carried from the benchmarks, and never from an earlier height.
-- When lines are folded, only the junctions start from that file. The second run starts from the first one's heights.
+- With `--limit 0` and folded lines, only the junctions start from that file. The second run starts from the first one's
+  heights.
 - A change is the rounded height less the file's exact one, and is then rounded itself.
 - Every row of that file has to be good, even one whose name the survey doesn't have. A comment isn't a row, and a line
   of spaces is blank. With a heading and no rows, every marker is `new`.

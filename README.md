@@ -47,12 +47,12 @@ no misfit. If a name is listed twice in the heights, retype it.
 | `--limit N` | 500000000 | The most adjustments that one thread may make in each run. The default takes 15 to 30 s a run, or far longer if the threads mostly wait for mail |
 | `--worst N` | 10 | How many measurements to list, and how many suspects |
 | `--class K` | | Checks the survey against a class of K mm per root kilometer, from 0.01 to 1000 with at most two decimals |
-| `--start FILE` | | Starts from the heights in an earlier run's saved output, and shows each marker's change |
+| `--start FILE` | | Shows each marker's change since an earlier run's saved output. With `--limit 0`, starts from those heights |
 | `--fold-lines` | on | Settles the junctions alone first, and starts a second run from their heights |
 | `--no-fold` | | Makes one run, on all the markers. It can't be given with `--fold-lines` |
 | `--stats` | | Prints each thread's adjustments and mail on standard error, in a table for each run |
 
-## Starting from an earlier run
+## Comparing with an earlier run
 Save a run's output, and give it to next year's run to see where the dike has sunk.
 
     tmp/level examples/polder.txt > tmp/last-year.txt
@@ -72,18 +72,19 @@ D5         3.19237          new
 
 A change is the printed height less the one in the file, and `new` says that the file doesn't list that marker.
 
-Each marker that's listed starts at its earlier height, and the others start as usual. **A benchmark keeps the
-survey's height,** so a change there means that the two surveys give it different heights. When lines are folded,
-it's the junctions that start from the file. With `--no-fold --limit 0` nothing is adjusted, so the worst fits show
-how the new measurements fit the earlier heights.
+The heights are worked out just as they are without `--start`, so on one thread they're the very same. **A benchmark
+keeps the survey's height,** so a change there means that the two surveys give it different heights.
+
+Only with `--limit 0` does each marker that's listed start at its earlier height, while the others start as usual.
+When lines are folded, it's the junctions that start from the file. With `--no-fold --limit 0` nothing is adjusted, so
+the worst fits show how the new measurements fit the earlier heights.
 
 The earlier run needn't have settled, and only its heights are read. They follow the first line whose words begin
 `marker height (m)`, and end at a blank line or the file's end. A row is a name and a height, spelled and bounded as
 in a survey. Further words are ignored, and so are names that the survey doesn't have. A file that can't be read,
 lacks that heading, has a bad row or lists a name twice is refused, with exit code 2.
 
-From last year's heights, a run takes about as long as usual, and a tenth more memory. A start that's far off takes
-longer, above all with `--no-fold`.
+With `--start`, a run takes about as long as usual, and a tenth more memory.
 
 ## Checking against a class
 `--class 3` adds a check to the output of a settled run. For the example above, it's:
@@ -231,14 +232,18 @@ test/full_size.py runs up to 40,000 markers on real threads, folded and not.
 
 **Proved of `--start`:**
 - A benchmark keeps the survey's height, whatever the file says.
-- With `--no-fold`, the starting heights are worked out rightly from the earlier heights that are passed on. A free marker
-  gets its earlier height, or its usual start if it has none (src/network.stet). That `--limit 0` then prints those
-  heights is only tested, and so is where the junctions start when lines are folded.
+- Unless the limit is 0, no run starts from an earlier height. Each starts from heights that are carried from the survey's
+  benchmarks, or unfolded from the run before (src/main.stet). That the output is then the same as without `--start`,
+  apart from the changes, is only tested.
+- With `--no-fold --limit 0`, the starting heights are worked out rightly from the earlier heights that are passed on. A free
+  marker gets its earlier height, or its usual start if it has none (src/network.stet). That those heights are then
+  printed is only tested, and so is where the junctions start when lines are folded.
 - What `--class` finds doesn't depend on the file (src/main.stet).
 - A change is the new height, rounded to the nearest 0.01 mm, less the earlier one (src/report.stet). That both heights
   are the right marker's is only tested, and so is which markers are `new`.
 
-test/full_size_start.py levels the first three networks above again, after they've sunk.
+test/full_size_start.py levels the first three networks above again, after they've sunk, and also floors of 2,500
+markers that hang on one leg of 5 to 500 km.
 
 **Proved of `--class`,** whatever the lengths:
 - A record is unchecked exactly when leaving it out would cut some markers off from every benchmark (src/loops.stet).

@@ -25,7 +25,7 @@ data Options {
   limit: Size = 500_000_000,  // the most adjustments that one thread may make
   worst: Size = 10,  // how many of the measurements that fit worst to list, and how many suspects
   class: Class?,  // check the survey against this class of accuracy, in mm per root kilometer
-  start: cli.File?,  // start from an earlier run's saved output, and show how each height changed
+  start: cli.File?,  // show each height's change since this saved output (--limit 0 starts there)
   fold_lines: Bool,  // settle the junctions first, which is the default
   no_fold: Bool,  // adjust every marker from the start, which is far slower if lines are long
   stats: Bool,  // print what each thread did, on standard error
@@ -70,15 +70,22 @@ fn starting_heights(
     result.size == network.markers.size and benchmarks_are_kept(network, result)
   }
 
-  claim if succeeds and options.no_fold { result == network.first_heights(listed) }
+  claim if succeeds and options.no_fold {
+    result
+      == if options.limit == 0 { network.first_heights(listed) } else { network.carried_heights() }
+  }
 
   network.check_ties()
-  if options.no_fold { return network.first_heights(listed) }
+
+  // Earlier heights put all of a sinking into the legs that tie the sunken part. If those are long,
+  // they pull too weakly to move it, so only a run that adjusts nothing starts there.
+  held = if options.limit == 0 { listed } else { none }
+  if options.no_fold { return network.first_heights(held) }
 
   // The network is given up for this run, so that a mesh isn't in memory twice. The junctions
   // needn't settle, since the verdict comes from the run on the whole network.
   folded = folding.fold(replace(edit network, Network.new([], [])))
-  outcome = adjust(folded.junctions, folded.first_heights(listed), options)
+  outcome = adjust(folded.junctions, folded.first_heights(held), options)
   network = folded.whole_network()
   folded.unfold(outcome.heights)
 }
@@ -120,9 +127,11 @@ fn adjust_and_print(options: Options) -> u8 {
 
   // Unless the limit is 0, each run starts from heights that come from this year's survey alone.
   claim before adjustment.run(adjusted, start, _) {
-    options.limit == 0
-      or (last Folded.unfold returned unfolded and start == unfolded)
-      or start == adjusted.carried_heights()
+    if adjusted.carried_heights() returns carried {
+      options.limit == 0
+        or start == carried
+        or (last Folded.unfold returned unfolded and start == unfolded)
+    }
   }
 
   claim before Folded.unfold(_, junction_heights) {

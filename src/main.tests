@@ -837,7 +837,7 @@ test "a benchmark keeps the survey's height, and shows how far that is from the 
   })
 }
 
-test "folded, the junctions start from the file, and the lines follow them" with scenarios {
+test "with --limit 0, the junctions start from the file, and the lines follow them" with scenarios {
   pairs = ["a b", "a c", "a d", "b c", "b d", "c line", "line d"]
   input = "benchmark a 0\n" + pairs.map(pair => "level {pair} 1\n").join("")
   with_tool(() => {
@@ -860,7 +860,7 @@ test "the check is the same whatever heights a run starts from" (heights: [i16?;
   }
 
   // With this tolerance, a run is settled wherever it starts.
-  options = each("", "--no-fold --tolerance 1000000000000000000")
+  options = each("", "--no-fold --limit 0 --tolerance 1000000000000000000")
   with_tool(() => {
     check = run_command("--class 3", input: misread_dike).stdout.cut_text("\nClass").1
     result = run_from(saved, "--class 3 {options}", misread_dike)

@@ -89,3 +89,5 @@ hub = "benchmark B 0\n" + "".join(f"level H S{n} 0 1\nlevel S{n} B 0 1\n" * 50 f
 far = "marker height (m)\nH 1000000\n" + "".join(f"S{n} -1000000\n" for n in range(2000))
 code, output = run(hub, "--no-fold --threads 3", far)
 assert code == 0 and set(heights(output).values()) == {0}
+code, output = run(hub, "--no-fold --threads 3 --limit 0", far)
+assert code == 1 and set(heights(output).values()) == {0, 1_000_000, -1_000_000}
