@@ -56,6 +56,24 @@ def floor(rise, leg, tie, noise):
     return "".join(lines)
 
 
+def nodes(rng, side, benchmark_count):
+    """Levels a square of nodes that are far apart, each with four close markers, as in REVIEWS.md."""
+    lines = [f"benchmark N{at}a 0\n" for at in rng.sample(range(side * side), benchmark_count)]
+
+    def level(start, end, least, most):
+        meters = rng.randint(least, most)
+        lines.append(f"level {start} {end} {rng.gauss(0, 0.001 * math.sqrt(meters / 1000)):.5f} {meters}\n")
+
+    for at in range(side * side):
+        for start, end in ["ab", "ac", "ad", "bc", "bd", "cd"]:
+            level(f"N{at}{start}", f"N{at}{end}", 3, 40)
+        if at % side:
+            level(f"N{at}a", f"N{at - 1}b", 800, 5000)
+        if at >= side:
+            level(f"N{at}c", f"N{at - side}d", 800, 5000)
+    return "".join(lines)
+
+
 if __name__ == "__main__":
     folder, seed = sys.argv[1], int(sys.argv[2]) if len(sys.argv) > 2 else 1
     for make in [ring, sections, grid]:
