@@ -25,12 +25,12 @@ def ring(rng, markers=20_000):
     return survey(rng, [f"R{at}" for at in range(0, markers, 250)], legs)
 
 
-def sections(rng, count=10_000):
+def sections(rng, count=10_000, apart=(80, 120)):
     legs = []
     for at in range(count):
         legs += [(f"{toe}{at}", f"C{at}", rng.randint(10, 30)) for toe in "IO"]
         if at + 1 < count:
-            meters = rng.randint(80, 120)
+            meters = rng.randint(*apart)
             legs += [(f"{line}{at}", f"{line}{at + 1}", meters) for line in "ICO"]
     return survey(rng, [f"C{at}" for at in [*range(0, count, 100), count - 1]], legs)
 
