@@ -21,6 +21,7 @@
 10. The check changes no height. A benchmark never moves, even a suspect one.
 11. What the check prints for a settled run doesn't depend on the file of `--start`.
 12. Unless the limit is 0, earlier heights never spoil this year's heights, or keep them from settling.
+13. No change makes the ring dike, the cross sections or the grid of test/districts.py slower.
 
 ## Other rules
 - An imbalance is that of weighted least squares: the weighted sum of a marker's misfits. A benchmark has none.
@@ -36,6 +37,7 @@
 - A mesh with little to fold takes about the same time and memory, folded or not.
 - `--fold-lines` with `--no-fold` is refused, by a message that names both.
 - The advice after an unsettled run names only `--limit`.
+- With the default options, a survey of nodes of close markers takes at most about twice as long as on one thread.
 - There are never more threads than free markers, and always at least one.
 - Lengths print to 0.01 mm, with halves rounded away from zero. Runs on several threads end at slightly
   different heights, so a value that's near a half may print either way.

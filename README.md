@@ -42,7 +42,7 @@ no misfit. If a name is listed twice in the heights, retype it.
 
 | Option | Default | |
 |-|-|-|
-| `--threads N` | one per 250 markers, up to one per core | From 1 to 256 |
+| `--threads N` | one per 250 markers, up to one per core | From 1 to 256. An uneven survey gets fewer by default, as told below |
 | `--tolerance N` | 10 | The weighted mean misfit that a settled marker may have, in picometers |
 | `--limit N` | 500000000 | The most adjustments that one thread may make in each run. The default takes 15 to 30 s a run, or far longer if the threads mostly wait for mail |
 | `--worst N` | 10 | How many measurements to list, and how many suspects |
@@ -138,8 +138,7 @@ is worked out by hand, and no claim covers it.
 
 If that's too much for your survey, run it with `--tolerance 1`, which makes the bound ten times smaller, and
 raise `--limit` if it then doesn't settle. Better still, tie in benchmarks near the short legs. Two more on
-that ring, or one in that grid, made every printed height right. `--threads 1` can be much quicker on such
-a survey. With `--no-fold`, plain lines can be as far off as these are.
+that ring, or one in that grid, made every printed height right. With `--no-fold`, plain lines can be as far off as these are.
 
 ## How it works
 Each line of markers is first folded into one measurement, and spurs are set aside (src/folding.stet). The
@@ -174,6 +173,12 @@ The time depends most on how far apart the benchmarks are, and how uneven the le
 
 `python3 test/districts.py FOLDER` writes the first three. These times are with AVX-512, and AVX2 takes
 about a quarter longer.
+
+Threads can make an *uneven* survey 20 times slower. That's one where over a twentieth of the legs have under a twentieth
+of the weight at one of their free markers, as when nodes of close markers are kilometers apart. So by default it gets
+one thread, unless it's large and has benchmarks all over (src/staffing.stet). 10,000 markers in nodes of four, with four
+benchmarks, then take 2.4 s. This is a rule of thumb. Some uneven surveys are two or three times quicker with
+`--threads 4`, and one with a small uneven part may be quicker with `--threads 1`.
 
 The check finds the unchecked records from the network's shape (src/loops.stet). It eliminates the markers once, in
 numbers of 31 digits, which gives every gap and loop (src/equations.stet). Each suspect then takes one more
@@ -228,7 +233,8 @@ reordered in any way (src/team.stet):
 **Only tested:** that runs end, and how soon; that the heights are those of least squares; that folding gives a good
 start; and the other exit codes. The tests draw networks of up to 385 markers, with lengths from 1 m to 1,000 km, and
 errors from a nanometer to 1,000 km. On those, each step has to move the marker that's worst by the exact imbalances.
-test/full_size.py runs up to 40,000 markers on real threads, folded and not.
+test/full_size.py runs up to 40,000 markers on real threads, folded and not. test/full_size_threads.py compares the
+default threads' work with one thread's, on uneven surveys of up to 10,000 markers.
 
 **Proved of `--start`:**
 - A benchmark keeps the survey's height, whatever the file says.

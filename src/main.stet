@@ -9,18 +9,16 @@ import ./earlier { InvalidRow, NoHeading }
 import ./folding { Folded }
 import ./network { Network, Picometers, Reading, Tolerance, Unanchored }
 import ./report
+import ./staffing
 import ./survey { InvalidLine, OverCapacity, Survey }
 import ./threads { ThreadCount }
 import ./verdict { benchmarks_are_kept }
-
-// With fewer markers than this, a thread spends longer waiting for mail than it saves.
-const fewest_markers_per_thread = 250
 
 // Adjusts a leveling network, and prints its heights and the measurements that fit worst.
 // Each line of the survey is `benchmark NAME HEIGHT` or `level FROM TO RISE [LENGTH]`, in meters.
 data Options {
   file: cli.FileOrDash?,  // the survey, or else standard input
-  threads: ThreadCount?,  // how many threads (default: one for each core, if the survey is large)
+  threads: ThreadCount?,  // how many threads (default: as many as help, up to one for each core)
   tolerance: Tolerance = 10,  // the mean misfit that a settled marker may have, in picometers
   limit: Size = 500_000_000,  // the most adjustments that one thread may make
   worst: Size = 10,  // how many of the measurements that fit worst to list, and how many suspects
@@ -46,8 +44,8 @@ table Exit    | code: u8 {
 type EmptySurvey {}
 
 fn Options.settings_for(self, network: Network) -> Settings {
-  useful_threads = (network.markers.size / fewest_markers_per_thread).clamp(1, cores.count())
-  Settings { threads: @threads else useful_threads, tolerance: @tolerance, limit: @limit }
+  count = @threads else staffing.useful_threads(network, cores.count())
+  Settings { threads: count, tolerance: @tolerance, limit: @limit }
 }
 
 fn adjust(network: Network, take start: List<Picometers>, options: Options) -> Outcome {

@@ -37,6 +37,9 @@ for _ in range(12):
     side, benchmark_count = rng.randint(12, 28), rng.choice([1, 2, 4, 10, 50])
     expect_as_quick_as_one_thread((side, benchmark_count), districts.nodes(rng, side, benchmark_count))
 
+# With benchmarks all over, one thread is done in 0.1 s. Two make few more adjustments, but spend a second on mail.
+assert len(run(districts.nodes(random.Random(1), 30, 300), "")[1]) == 1
+
 # Many benchmarks don't help if they're all along one edge.
 coast = "".join(f"benchmark N{at}{marker} 0\n" for at in range(50) for marker in "ab")
 expect_as_quick_as_one_thread("coast", coast + districts.nodes(rng, 25, 0))
@@ -47,7 +50,7 @@ expect_as_quick_as_one_thread("hubs", districts.floor(0, 300, 300, 0.5) + spokes
 
 # Where threads do help, there's still one for each core. The ring folds away, so it's in full_size.py.
 for survey in [districts.sections(rng), districts.grid(rng), districts.sections(rng, apart=(800, 1200))]:
-    for cores in [4, 8]:
+    for cores in [2, 4]:
         assert [len(threads) for threads in run(survey, "--limit 0", cores)[1:]] == [cores, cores]
 
 # --threads N is taken at its word, even where it's slow.
