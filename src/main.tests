@@ -973,3 +973,40 @@ test "unless the limit is 0, --start only adds the changes" (
     expect words_without_changes(started.stdout) == words_without_changes(afresh.stdout)
   })
 }
+
+fn cut_short(line: Size) -> CommandResult {
+  refusal("\"old.txt\": line {line}: the line has no line ending, so the file may be cut short")
+}
+
+fn unended(line: Size) -> Text {
+  "level: line {line} has no line ending, so the survey may be cut short\n"
+}
+
+test "a saved output that's cut inside a height is refused" with scenarios {
+  with_tool(() => {
+    expect run_from(first_output.cut_text("0680").0, "", polder_next_year) == cut_short(7)
+  })
+}
+
+test "a survey that's cut inside its last line gets a warning" with scenarios {
+  stdout = """
+    Settled: every imbalance is within 10 pm, and no correction is in transit.
+
+    marker  height (m)
+    SLUICE     2.15000  fixed
+    CHURCH    -0.42000  fixed
+    D1         3.35402
+    D2         3.50613
+    D3         3.41759
+    D4         3.27955
+
+    Measurements that fit worst:
+    line  from  to  measured (m)  misfit (mm)  mm/sqrt(km)
+      10  D2    D4      -0.23000        -3.42         3.42
+
+    """
+  with_tool(() => {
+    expect run_command("--worst 1", input: polder[..polder.size - 8])
+      == CommandResult { stdout, stderr: unended(10) }
+  })
+}
