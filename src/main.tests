@@ -1010,3 +1010,48 @@ test "a survey that's cut inside its last line gets a warning" with scenarios {
       == CommandResult { stdout, stderr: unended(10) }
   })
 }
+
+test "wherever a saved output is cut, it's refused or no change is wrong" with scenarios {
+  whole = each(first_output, second_output).replace("\n", each("\n", "\r\n"))
+  with_tool(() => {
+    uncut = run_from(whole, "", polder_next_year)
+    for size in 0..whole.size {
+      lines = whole[..size].split('\n').list()
+      last_words = lines[lines.size - 1].words().list()
+      result = run_from(whole[..size], "", polder_next_year)
+
+      // The heading is line 3, and the last row is line 9.
+      if lines.size > 9 {
+        expect result == uncut
+      } else if not whole[..size].contains("(m)") {
+        expect result == refusal("\"old.txt\": no line begins `marker height (m)`")
+      } else if last_words.is_empty() {
+        expect result.exit_code == 0
+        expect result.stdout.lines()
+          .all(row => row.contains("new") or uncut.stdout.lines().has(row))
+      } else if last_words is [_] | [_, "-"] {
+        problem: survey.Problem = if last_words.size == 1 { :unknown_row } else { :bad_height }
+        expect result == refusal("\"old.txt\": line {lines.size}: {problem.message}")
+      } else {
+        expect result == cut_short(lines.size)
+      }
+    }
+  })
+}
+
+test "wherever a survey is cut inside a line, it's refused or gains just the warning"
+    with scenarios {
+  whole = "{polder}level X Y 1\n \nlevel X D1 1 # tied\n".replace("\n", each("\n", "\r\n"))
+  options = each("", "--no-fold --limit 0", "--class 3")
+  with_tool(() => {
+    for size in 1..=whole.size {
+      input = whole[..size]
+      var expected = run_command(options, input: "{input}\n")
+      if expected.exit_code != 2 and not input.ends_with("\n") {
+        expected.stderr = unended(input.count("\n") + 1) + expected.stderr
+      }
+
+      expect run_command(options, input: input) == expected
+    }
+  })
+}
