@@ -47,6 +47,8 @@
   which may hold invisible characters.
 - A line ends with LF or CR LF. One with another kind of line break inside it, such as a lone CR, is refused
   for that, even if it's in a name.
+- A last line without LF gets its warning even if it's a comment or blank. The warning follows the output, and comes before
+  any closing message. A run that exits with 2 prints only its refusal.
 - A height or a rise is within 1,000,000 m of zero, and a length is from 1 to 1,000,000 m. Each has at
   most 12 decimals.
 - To keep the integers in range, a survey's span is at most 10^12 m. That's the sizes of all its rises, plus
@@ -69,4 +71,6 @@
 - Every row of that file has to be good, even one whose name the survey doesn't have. A comment isn't a row, and a line
   of spaces is blank. With a heading and no rows, every marker is `new`.
 - Its heading and rows are refused for a stray line break, as a survey's lines are. Its other lines may hold anything.
+- A bad row is refused for what's wrong with it, with or without its LF. A file that's cut before the end of `(m)` has no
+  heading, and a cut below the table is harmless.
 - Surveys come from trusted people, so nothing guards against one that's made to be slow or to print a lot.

@@ -35,6 +35,9 @@ It's read from a file or from standard input. Every number is in meters.
 
 A measurement's weight is the inverse of its length, which is 1000 m if it's left out.
 
+If a survey's last line has no line ending, it's adjusted as usual, and a line on standard error says that it may be cut
+short. **A cut just after a line ending can't be seen,** in a survey or in a saved output.
+
 A name that holds a control character, a no-break or zero-width space, or another of the invisible
 characters in NOTES.md is refused. Other names are compared by their bytes. **So two spellings of an accent
 make two markers,** as with é and an e that's followed by a combining accent, and a loop through them shows
@@ -82,7 +85,8 @@ the worst fits show how the new measurements fit the earlier heights.
 The earlier run needn't have settled, and only its heights are read. They follow the first line whose words begin
 `marker height (m)`, and end at a blank line or the file's end. A row is a name and a height, spelled and bounded as
 in a survey. Further words are ignored, and so are names that the survey doesn't have. A file that can't be read,
-lacks that heading, has a bad row or lists a name twice is refused, with exit code 2.
+lacks that heading, has a bad row or lists a name twice is refused, with exit code 2. So is one whose heading or last
+row doesn't end in LF, since it may be cut short. After a cut between rows, the markers that were lost show as `new`.
 
 With `--start`, a run takes about as long as usual, and a tenth more memory.
 

@@ -1,5 +1,6 @@
 // Reads the heights from the saved output of an earlier run, as README.md describes.
 import io
+import ./lines { for_each_line }
 import ./names { Names, Register }
 import ./network { Reading }
 import ./survey { Problem, has_stray_line_break, parse_height }
@@ -29,7 +30,7 @@ fn Reader.add_row(edit self, words: [[u8]]) {
   @heights.push(parse_height(height.utf8() else fail Problem.not_utf8))
 }
 
-fn Reader.add_line(edit self, line: [u8]) {
+fn Reader.add_line(edit self, line: [u8], is_ended: Bool) {
   if @stage is :below_table or (@stage is :above_table and not is_heading(line)) { return }
 
   // The rows after such a break would pass for further words, and be lost.
@@ -43,15 +44,19 @@ fn Reader.add_line(edit self, line: [u8]) {
   } else {
     @add_row(words)
   }
+
+  if @stage is :in_table and not is_ended { fail Problem.cut_short }
 }
 
 // Returns the height that the file gives for each of the names, or none if it doesn't list it.
 pub fn read_from(take file: io.Reader, names: Names) -> List<Reading?> {
   file_name = file.name
   var reader = Reader {}, line = 0
-  file.each_line(bytes => {
+  for_each_line(file, (bytes, is_ended) => {
     line += 1
-    reader.add_line(bytes) catch problem { fail InvalidRow { file: file_name, line, problem } }
+    reader.add_line(bytes, is_ended) catch problem {
+      fail InvalidRow { file: file_name, line, problem }
+    }
   })
 
   if reader.stage is :above_table { fail NoHeading { file: file_name } }

@@ -13,13 +13,13 @@ fn heights_in(file: [u8]) -> List<Reading?> {
 test "only the rows between the first heading and a blank line are read" {
   above = each("", "\u{feff}", "a 9\n\nmarker height\nmarker height (m)x\n# marker height (m)\n")
   heading = each("marker  height (m)", " marker\theight (m)  change (mm)")
-  below = each("", "\n", "\n\né 9\nmarker height (m)\né 9\n", "\n \t\na\rb")
+  below = each("\n", "\n ", "\n\né 9\nmarker height (m)\né 9\n", "\n \t\na\rb")
   file = "{above}{heading}\nmarker -2 new\nA 7\na 1.5  0.00  fixed # sunk{below}"
   expect heights_in(file.replace("\n", each("\n", "\r\n"))) == [3 * meter / 2, none, -2 * meter]
 }
 
 test "a table may be empty" {
-  expect heights_in("marker height (m){each("", "\n\na 1")}") == [none, none, none]
+  expect heights_in("marker height (m){each("\n", "\n\na 1")}") == [none, none, none]
 }
 
 test "a file without the heading is refused" {

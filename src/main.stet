@@ -103,6 +103,13 @@ fn stop(exit: Exit, message: Str) -> u8 {
   io.report(exit.code, "level: {system.unquoted_line(message)}")
 }
 
+// This follows the output, where it doesn't scroll away.
+fn warn_if_cut_short(surveyed: Survey) {
+  if surveyed.unended_line is some(line) {
+    io.print_error("level: line {line} has no line ending, so the survey may be cut short")
+  }
+}
+
 fn adjust_and_print(options: Options) -> u8 {
   // A script can trust an exit code of 0, which is about the whole survey.
   claim if succeeds and result == 0 {
@@ -180,8 +187,12 @@ fn adjust_and_print(options: Options) -> u8 {
   findings = check_class(surveyed, outcome, options)
   var text = report.results(surveyed, outcome, options.settings_for(network), options.worst, listed)
   if findings is some(found) { text.add("\n{report.findings(surveyed, found)}") }
-  io.write_stdout(text) catch e { return stop(:output_lost, "the output is incomplete: {e}") }
+  io.write_stdout(text) catch e {
+    warn_if_cut_short(surveyed)
+    return stop(:output_lost, "the output is incomplete: {e}")
+  }
 
+  warn_if_cut_short(surveyed)
   if findings is some(found) and not found.has_passed {
     return stop(:failed, "the survey isn't shown to meet class {found.class}")
   }

@@ -89,7 +89,7 @@ test "a survey of benchmarks alone still shows its misfits" with scenarios {
 test "a file may have a byte order mark, Windows line endings and no last one" with scenarios {
   with_tool(() => {
     expect run_command("", input: "\u{feff}{small_loop.trim().replace("\n", "\r\n")}")
-      == run_command("", input: small_loop)
+      == CommandResult { ..run_command("", input: small_loop), stderr: unended(4) }
   })
 }
 
@@ -794,7 +794,10 @@ test "heights that were typed by hand can be settled from the start" with scenar
 
     """
   with_tool(() => {
-    expect run_from(typed, "--no-fold --limit 0 --worst 0", open_loop) == CommandResult { stdout }
+    options = "--no-fold --limit 0 --worst 0"
+    below = each("\r\n", "\r\n\r\nMeasurements that f")
+    expect run_from(typed + below, options, open_loop) == CommandResult { stdout }
+    expect run_from(typed, options, open_loop) == cut_short(4)
   })
 }
 
@@ -813,7 +816,7 @@ test "a bad file of heights is refused by its name and line" with scenarios {
 test "an earlier height doesn't tie a marker" with scenarios {
   with_tool(() => {
     expect run_from(
-      "marker height (m)\nb 1\nc 2",
+      "marker height (m)\nb 1\nc 2\n",
       each("", "--no-fold"),
       "benchmark a 0\nlevel b c 1",
     ) == refusal("no measurements tie b to a benchmark")
@@ -832,7 +835,7 @@ test "a benchmark keeps the survey's height, and shows how far that is from the 
 
     """
   with_tool(() => {
-    expect run_from(saved, "--worst 0 {each("", "--no-fold")}", "benchmark 堤 1\nlevel 堤 b 0.5")
+    expect run_from(saved, "--worst 0 {each("", "--no-fold")}", "benchmark 堤 1\nlevel 堤 b 0.5\n")
       == CommandResult { stdout }
   })
 }
@@ -841,7 +844,7 @@ test "with --limit 0, the junctions start from the file, and the lines follow th
   pairs = ["a b", "a c", "a d", "b c", "b d", "c line", "line d"]
   input = "benchmark a 0\n" + pairs.map(pair => "level {pair} 1\n").join("")
   with_tool(() => {
-    result = run_from("marker height (m)\nline 9\nd 6\nc 4\na 3", "--limit 0 --worst 0", input)
+    result = run_from("marker height (m)\nline 9\nd 6\nc 4\na 3\n", "--limit 0 --worst 0", input)
     expect result.stdout.lines()[3..] == [
       "a          0.00000     -3000.00  fixed",
       "b          1.00000          new",

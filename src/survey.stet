@@ -1,6 +1,7 @@
 // Reads a survey's file, whose format is in README.md.
 import io
 import ./capacity
+import ./lines { for_each_line }
 import ./names { Names, Register }
 import ./network { Marker, Measurement, Network, Reading, Weight, weight_of_one_kilometer }
 import ./record { Record, datum, point_of }
@@ -23,6 +24,7 @@ pub table Problem     | message: Str {
   repeated_benchmark  | "that benchmark already has a height"
   unknown_row         | "expected a marker's name and its height"
   repeated_name       | "that name is listed twice"
+  cut_short           | "the line has no line ending, so the file may be cut short"
 }
 
 pub data InvalidLine { line: Size, problem: Problem }
@@ -39,6 +41,7 @@ pub type Survey {
   pub readonly names: Names,
   // in the order of the file, or empty if they weren't asked for
   pub readonly records: List<Record>,
+  pub readonly unended_line: Size?,  // the last line's number, if it has no LF
   jumps: List<Jump>,
 }
 
@@ -50,6 +53,7 @@ type Reader {
   register: Register = Register.new(),
   jumps: List<Jump> = [],
   line: Size = 0,
+  unended_line: Size? = none,
 }
 
 fn Jump.line_of(self, measurement: Size) -> Size { @line + measurement - @measurement }
@@ -170,17 +174,18 @@ fn Reader.add_record(edit self, bytes: [u8]) {
   }
 }
 
-fn Reader.add_line(edit self, bytes: [u8]) {
+fn Reader.add_line(edit self, bytes: [u8], is_ended: Bool) {
   @line += 1
+  if not is_ended { @unended_line = @line }
   @add_record(bytes) catch problem { fail InvalidLine { line: @line, problem } }
 }
 
 fn Reader.finish(take self) -> Survey {
-  Reader { markers, measurements, register, records, jumps, .. } = take self
+  Reader { markers, measurements, register, records, unended_line, jumps, .. } = take self
   names = register.into_names()
   network = Network.new(markers, measurements)
   if not capacity.has_room_for(network) { fail OverCapacity {} }
-  Survey { network, names, records, jumps }
+  Survey { network, names, records, unended_line, jumps }
 }
 
 // Holds only a piece of the file at a time.
@@ -188,7 +193,7 @@ pub fn read_from(take file: io.Reader, keeps_records: Bool = false) -> Survey {
   claim if succeeds { capacity.has_room_for(result.network) }
 
   var reader = Reader { keeps_records }
-  file.each_line(bytes => reader.add_line(bytes))
+  for_each_line(file, (bytes, is_ended) => reader.add_line(bytes, is_ended))
   reader.finish()
 }
 
@@ -196,6 +201,12 @@ pub fn parse(file: [u8]) -> Survey {
   claim if succeeds { capacity.has_room_for(result.network) }
 
   var reader = Reader { keeps_records: true }
-  for bytes in (file.strip_prefix("\u{feff}") else file).split('\n') { reader.add_line(bytes) }
+  var rest = file.strip_prefix("\u{feff}") else file
+  while not rest.is_empty() {
+    (bytes, after) = rest.cut('\n')
+    reader.add_line(bytes, is_ended: after is not none)
+    rest = after else []
+  }
+
   reader.finish()
 }

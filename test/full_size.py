@@ -152,3 +152,4 @@ if os.path.exists("/dev/full"):
     with open("/dev/full", "w") as full:
         lost = subprocess.run(os.environ["PROGRAM"], input=b"benchmark a 0", stdout=full, stderr=subprocess.PIPE)
     assert lost.returncode == 3, lost
+    assert lost.stderr.startswith(b"level: line 1 has no line ending, so the survey may be cut short\n"), lost
