@@ -1058,3 +1058,44 @@ test "wherever a survey is cut inside a line, it's refused or gains just the war
     }
   })
 }
+
+test "a direction mark doesn't make a second marker, or one that --start can't find"
+    with scenarios {
+  with_tool(() => {
+    expect run_command(
+      "",
+      input: "benchmark A 0\nlevel A B 1\nlevel B\u{61c} C 1\nlevel C A -2.03\n",
+    ) == refusal("line 3: a name can't hold an invisible character")
+    expect run_from(
+      "marker height (m)\nA 0\n\u{2068}B\u{2069} 1.05\n",
+      "",
+      "benchmark A 0\nlevel A B 1\n",
+    ) == refusal("\"old.txt\": line 3: a name can't hold an invisible character")
+  })
+}
+
+test "a name may have a superscript, and a comment a direction mark" with scenarios {
+  input = """
+    benchmark A 0  # \u{2068}pasted\u{2069} \u{61c}\u{fe0f}
+    level A B⁰ 1
+    level B⁰ C 1
+    level C A -2.03
+
+    """
+  stdout = """
+    Settled: every imbalance is within 10 pm, and no correction is in transit.
+
+    marker  height (m)
+    A          0.00000  fixed
+    B⁰         1.01000
+    C          2.02000
+
+    Measurements that fit worst:
+    line  from  to  measured (m)  misfit (mm)  mm/sqrt(km)
+       2  A     B⁰       1.00000       -10.00        10.00
+
+    """
+  with_tool(() => {
+    expect run_command("--worst 1", input: input) == CommandResult { stdout }
+  })
+}
