@@ -7,9 +7,19 @@ pub type Names { text: Text = "", bounds: List<Size> = [0] }
 spec fn is_barred(code: Int) -> Bool {
   0 <= code <= 0x1f
     or 0x7f <= code <= 0xa0
+    or 0x115f <= code <= 0x1160
+    or 0x17b4 <= code <= 0x17b5
+    or 0x180b <= code <= 0x180f
     or 0x2000 <= code <= 0x200f
     or 0x202a <= code <= 0x202f
-    or [0xad, 0x1680, 0x205f, 0x2060, 0x3000, 0xfeff].has(code)
+    or 0x205f <= code <= 0x206f
+    or 0xfe00 <= code <= 0xfe0f
+    or 0xfff0 <= code <= 0xfffb
+    or 0x1bca0 <= code <= 0x1bca3
+    or 0x1d173 <= code <= 0x1d17a
+    or 0xe0000 <= code <= 0xe0fff
+    or 0x10fe80 <= code <= 0x10feff
+    or [0xad, 0x34f, 0x61c, 0x1680, 0x2800, 0x3000, 0x3164, 0xfeff, 0xffa0].has(code)
 }
 
 // Numbers names in the order that they first come. `cells` is a hash table with linear probing,

@@ -1,4 +1,9 @@
+import io
+import system { FakeDisk }
+import ./earlier as saved
 import ./survey { parse }
+
+with Fs, Disk, FileInfo, FileControl = FakeDisk.new()
 
 test meters {
   0                  => "0.00000"
@@ -55,4 +60,30 @@ test change_text {
   5_000_000, 4_000_000                        => "-0.01"
   5_000_000, 5_000_000                        => "0.01"
   1_000_000_000_000_000_000, -(i128(1) << 70) => "-1181591620717.41"
+}
+
+fn is_accepted(line: Str) -> Bool {
+  _ = parse(line) catch _ { return false }
+  true
+}
+
+// Each character of Unicode is tried at the start, in the middle and at the end of a name.
+test "every accepted name prints as itself, and --start finds it in that output" {
+  set_time_limit(120s)
+  plane = each(0..=16)
+  names = List
+    .filled_by(0x10000, at => u32(0x10000 * plane + at))
+    .filter_map(code => Char.of(code).map(char => "{char}a{char}b{char}"))
+    .filter(name => is_accepted("benchmark {name} 0"))
+  expect names.size > 60_000
+
+  surveyed = parse(names.map(name => "benchmark {name} 0\n").join(""))
+  heights = List.filled_by(names.size, at => at * picometers_per_tick)
+  printed = heights_table(surveyed, heights.map(height => i128(height)))
+  for at, row in printed.lines()[1..] { expect row.cut(' ').0 == names[at] }
+
+  io.save("old.txt", printed)
+  for at, found in saved.read_from(io.reader("old.txt"), surveyed.names) {
+    expect found == heights[at]
+  }
 }

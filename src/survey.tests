@@ -92,12 +92,26 @@ const invisible_runs: List<(Int, Int)> = [
   (0, 0x1f),
   (0x7f, 0xa0),
   (0xad, 0xad),
+  (0x34f, 0x34f),
+  (0x61c, 0x61c),
+  (0x115f, 0x1160),
   (0x1680, 0x1680),
+  (0x17b4, 0x17b5),
+  (0x180b, 0x180f),
   (0x2000, 0x200f),
   (0x202a, 0x202f),
-  (0x205f, 0x2060),
+  (0x205f, 0x206f),
+  (0x2800, 0x2800),
   (0x3000, 0x3000),
+  (0x3164, 0x3164),
+  (0xfe00, 0xfe0f),
   (0xfeff, 0xfeff),
+  (0xffa0, 0xffa0),
+  (0xfff0, 0xfffb),
+  (0x1bca0, 0x1bca3),
+  (0x1d173, 0x1d17a),
+  (0xe0000, 0xe0fff),
+  (0x10fe80, 0x10feff),
 ]
 
 test "a name is refused just for an invisible character, which a comment may hold" {
