@@ -1,8 +1,7 @@
 # Notes
 
 ## Open questions
-- Should a name with U+061C or U+2066 to U+2069 be refused? It's accepted, but tables drop the first and print the others
-  as U+FFFD. So `--start` doesn't find that marker in a saved output, and refuses one where two names printed alike.
+None.
 
 ## Rules that must always hold
 1. No correction is lost or counted twice: once the mail is drained, each marker's imbalance is exactly
@@ -14,14 +13,16 @@
    are quiet.
 5. A thread adjusts its worst marker first, and one letter holds at most one correction for a marker.
 6. Folding never changes whether a survey is refused, or the message.
-7. No accepted survey has a name with an invisible character: U+0000 to U+001F, U+007F to U+00A0, U+00AD, U+1680,
-   U+2000 to U+200F, U+202A to U+202F, U+205F, U+2060, U+3000 or U+FEFF.
+7. No accepted survey or saved row has a name with an invisible character: U+0000–001F, U+007F–00A0, U+00AD, U+034F,
+   U+061C, U+115F–1160, U+1680, U+17B4–17B5, U+180B–180F, U+2000–200F, U+202A–202F, U+205F–206F, U+2800, U+3000, U+3164,
+   U+FE00–FE0F, U+FEFF, U+FFA0, U+FFF0–FFFB, U+1BCA0–1BCA3, U+1D173–1D17A, U+E0000–E0FFF or U+10FE80–10FEFF.
 8. A record is listed as unchecked exactly when leaving it out would untie a marker, whatever the lengths.
 9. With `--class`, exit code 0 means that the run settled, some record is checked, and none fails.
 10. The check changes no height. A benchmark never moves, even a suspect one.
 11. What the check prints for a settled run doesn't depend on the file of `--start`.
 12. Unless the limit is 0, earlier heights never spoil this year's heights, or keep them from settling.
 13. No change makes the ring dike, the cross sections or the grid of test/districts.py slower.
+14. Every accepted name prints as itself, and `--start` finds it in that output.
 
 ## Other rules
 - An imbalance is that of weighted least squares: the weighted sum of a marker's misfits. A benchmark has none.

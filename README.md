@@ -39,9 +39,9 @@ If a survey's last line has no line ending, it's adjusted as usual, and a line o
 short. **A cut just after a line ending can't be seen,** in a survey or in a saved output.
 
 A name that holds a control character, a no-break or zero-width space, or another of the invisible
-characters in NOTES.md is refused. Other names are compared by their bytes. **So two spellings of an accent
-make two markers,** as with é and an e that's followed by a combining accent, and a loop through them shows
-no misfit. If a name is listed twice in the heights, retype it.
+characters in NOTES.md is refused, in a survey or in a saved output's rows. Other names are compared by their bytes.
+**So two spellings of an accent make two markers,** as with é and an e that's followed by a combining accent, and a
+loop through them shows no misfit. If a name is listed twice in the heights, retype it.
 
 | Option | Default | |
 |-|-|-|
@@ -223,7 +223,8 @@ reordered in any way (src/team.stet):
 - Folding has no say in whether a survey is refused for a marker that isn't tied to a benchmark. Finding those markers,
   and naming the first, are only tested.
 - No accepted survey has a name with one of the invisible characters in rule 7 of NOTES.md (src/names.stet). That other
-  names are accepted is only tested.
+  names are accepted is only tested. So is that they print as themselves and are found by `--start`, which is tried with
+  every character of Unicode.
 - A run is called settled exactly when every recomputed imbalance is within tolerance. Otherwise it counts just the
   markers that aren't (src/verdict.stet).
 - The exit code is only 0 if the whole survey is settled and the output was written.

@@ -36,7 +36,7 @@ test "the worst fits are the first of all the fits, sorted" (rises: List<i8>, co
 }
 
 test "heights are laid out as any other table is" (markers: List<(u32, Int, Bool)>) {
-  ending = each("", "-of-the-north-dike", "é", "堤", "\u{2061}")
+  ending = each("", "-of-the-north-dike", "é", "堤", "\u{301}")
   lines = List.filled_by(markers.size, at => {
     name = "{markers[at].0}.{at}{ending}"
     if markers[at].2 { "benchmark {name} 0\n" } else { "level a {name} 0\n" }
