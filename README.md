@@ -142,7 +142,8 @@ is worked out by hand, and no claim covers it.
 
 If that's too much for your survey, run it with `--tolerance 1`, which makes the bound ten times smaller, and
 raise `--limit` if it then doesn't settle. Better still, tie in benchmarks near the short legs. Two more on
-that ring, or one in that grid, made every printed height right. With `--no-fold`, plain lines can be as far off as these are.
+that ring, or one in that grid, made every printed height right. With `--no-fold`, plain lines can be as far
+off as these are.
 
 ## How it works
 Each line of markers is first folded into one measurement, and spurs are set aside (src/folding.stet). The

@@ -84,7 +84,7 @@ for leg, tie, noise, tolerance in [(1, 500_000, 0.03, 10), (1, 10_000, 0.03, 10)
         code, output = run(survey, options, saved)
         assert code == 0 and abs(heights(output)["P0"] - Decimal("0.99")) < Decimal("0.0005"), (tie, way)
 
-# The heaviest legs, between markers that start as far apart as they can, don't overflow.
+# The heaviest legs, between markers whose earlier heights are as far apart as they can be, don't overflow.
 hub = "benchmark B 0\n" + "".join(f"level H S{n} 0 1\nlevel S{n} B 0 1\n" * 50 for n in range(2000))
 far = "marker height (m)\nH 1000000\n" + "".join(f"S{n} -1000000\n" for n in range(2000))
 code, output = run(hub, "--no-fold --threads 3", far)
