@@ -223,7 +223,7 @@ reordered in any way (src/team.stet):
   measurements that were read (src/main.stet, src/folding.stet).
 - Folding has no say in whether a survey is refused for a marker that isn't tied to a benchmark. Finding those markers,
   and naming the first, are only tested.
-- No accepted survey has a name with one of the invisible characters in rule 7 of NOTES.md (src/names.stet). That other
+- No accepted survey has a name with one of the invisible characters that NOTES.md lists (src/names.stet). That other
   names are accepted is only tested. So is that they print as themselves and are found by `--start`, which is tried with
   every character of Unicode.
 - A run is called settled exactly when every recomputed imbalance is within tolerance. Otherwise it counts just the
