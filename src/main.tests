@@ -71,6 +71,23 @@ test "--tolerance decides the verdict, to the picometer" with scenarios {
   })
 }
 
+test "a verdict names the limit, and counts a single marker" with scenarios {
+  input = "benchmark A 0\nlevel A B 1\nlevel A B 1.000000002\n"
+  stdout = """
+    NOT SETTLED: a thread reached the limit of 0 adjustments, with 1 marker out of tolerance.
+
+    marker  height (m)
+    A          0.00000  fixed
+    B          1.00000
+
+    """
+  stderr = "level: these heights aren't final. See --limit in --help\n"
+  with_tool(() => {
+    expect run_command("--no-fold --limit 0 --tolerance 999 --worst 0", input: input)
+      == CommandResult { exit_code: 1, stdout, stderr }
+  })
+}
+
 test "the example's misread crossing fits worst" with scenarios {
   with_tool(() => {
     expect run_command("polder.txt --worst 1 {each("", "--no-fold")}").stdout
@@ -93,10 +110,43 @@ test "a file may have a byte order mark, Windows line endings and no last one" w
   })
 }
 
+test "comments and blank lines count as lines, in a file from Windows too" with scenarios {
+  lines = [
+    "\u{feff}# north dike",
+    "benchmark PUMP -1.250",
+    "",
+    "level PUMP K#1 4.1012 600 # windy",
+    "level\tK#1 K2 +0.2003 900",
+    "level K2 PUMP -4.3045 1500",
+  ]
+  stdout = """
+    Settled: every imbalance is within 10 pm, and no correction is in transit.
+
+    marker  height (m)
+    PUMP      -1.25000  fixed
+    K#1        2.85180
+    K2         3.05300
+
+    Measurements that fit worst:
+    line  from  to    measured (m)  misfit (mm)  mm/sqrt(km)
+       6  K2    PUMP      -4.30450        -1.50         1.22
+       5  K#1   K2         0.20030        -0.90         0.95
+
+    """
+  with_tool(() => {
+    scenarios.write_file("north.txt", lines.map(line => "{line}\r\n").join(""))
+    result = run_command("north.txt --stats --threads 1 --worst 2")
+    expect result.exit_code == 0 and result.stdout == stdout
+    expect result.stderr.count("letters received") == 2
+  })
+}
+
 test "a comment doesn't swallow a file whose lines end in CR alone" with scenarios {
   with_tool(() => {
     expect run_command("", input: "benchmark a 0\nlevel a b 1 # windy\rlevel a b 2\r")
       == refusal("line 2: a line has to end with LF or CR LF")
+    expect run_command("", input: "benchmark A 0\n\nlevel A B 1 # windy\rlevel B A -1.002\n")
+      == refusal("line 3: a line has to end with LF or CR LF")
   })
 }
 
@@ -142,6 +192,7 @@ test "bad input is refused" with scenarios {
   with_tool(() => {
     expect run_command("x") == refusal("\"x\": no such file or folder")
     expect run_command("", input: "# nothing\n") == refusal("the survey is empty")
+    expect run_command("-", input: "# nothing was leveled\n\n") == refusal("the survey is empty")
     expect run_command("", input: "\nlevel a a 1")
       == refusal("line 2: a measurement needs two different markers")
     expect run_command("", input: "benchmark a 0\nlevel b c 1")
@@ -807,6 +858,8 @@ test "a bad file of heights is refused by its name and line" with scenarios {
       == refusal("\"old.txt\": line 4: that name is listed twice")
     expect run_from("marker  height (m)\nB  1,01000\n", "", open_loop)
       == refusal("\"old.txt\": line 2: {survey.Problem.bad_height.message}")
+    expect run_from("last year\nmarker height (m)\nA 0\nGONE", "", "benchmark A 0\nlevel A B 1\n")
+      == refusal("\"old.txt\": line 4: expected a marker's name and its height")
     expect run_from(open_loop, "", open_loop)
       == refusal("\"old.txt\": no line begins `marker height (m)`")
     expect run_command("polder.txt --start x") == refusal("\"x\": no such file or folder")
@@ -840,6 +893,26 @@ test "a benchmark keeps the survey's height, and shows how far that is from the 
   })
 }
 
+test "a saved output may have a byte order mark, and names that aren't ASCII" with scenarios {
+  saved = "\u{feff}marker height (m)\n水門 2.15 fixed\nD1 3.35428\n"
+  input = "benchmark 水門 2.100\nlevel 水門 D1 1.2 400\nlevel D1 水門 -1.203 800\n"
+  stdout = """
+    Settled: every imbalance is within 10 pm, and no correction is in transit.
+
+    marker  height (m)  change (mm)
+    水門       2.10000       -50.00  fixed
+    D1         3.30100       -53.28
+
+    Measurements that fit worst:
+    line  from  to    measured (m)  misfit (mm)  mm/sqrt(km)
+       3  D1    水門      -1.20300        -2.00         2.24
+
+    """
+  with_tool(() => {
+    expect run_from(saved, "--worst 1", input) == CommandResult { stdout }
+  })
+}
+
 test "with --limit 0, the junctions start from the file, and the lines follow them" with scenarios {
   pairs = ["a b", "a c", "a d", "b c", "b d", "c line", "line d"]
   input = "benchmark a 0\n" + pairs.map(pair => "level {pair} 1\n").join("")
@@ -852,6 +925,37 @@ test "with --limit 0, the junctions start from the file, and the lines follow th
       "d          6.00000         0.00",
       "line       5.00000     -4000.00",
     ]
+  })
+}
+
+test "with --limit 0, a line between junctions shares out its misfit by length" with scenarios {
+  saved = "marker height (m)\nB 1.01\nC 2.004\nD 3.012\nM 2.5\n"
+  input = """
+    benchmark A 0
+    level A B 1
+    level A C 2
+    level A D 3
+    level B C 1
+    level B D 2
+    level C M 0.5 500
+    level M D 0.5 1500
+
+    """
+  stdout = """
+    NOT SETTLED: a thread reached the limit of 0 adjustments, with 3 markers out of tolerance.
+
+    marker  height (m)  change (mm)
+    A          0.00000          new  fixed
+    B          1.01000         0.00
+    C          2.00400         0.00
+    D          3.01200         0.00
+    M          2.50600         6.00
+
+    """
+  stderr = "level: these heights aren't final. See --limit in --help\n"
+  with_tool(() => {
+    expect run_from(saved, "--limit 0 --worst 0", input)
+      == CommandResult { exit_code: 1, stdout, stderr }
   })
 }
 
@@ -1011,6 +1115,32 @@ test "a survey that's cut inside its last line gets a warning" with scenarios {
   with_tool(() => {
     expect run_command("--worst 1", input: polder[..polder.size - 8])
       == CommandResult { stdout, stderr: unended(10) }
+  })
+}
+
+test "a last comment gets the warning too, before the closing message" with scenarios {
+  input = "benchmark A 0\nlevel A B 1 500\nlevel B A -1.006 1500\n# end of day"
+  stdout = """
+    Settled: every imbalance is within 10 pm, and no correction is in transit.
+
+    marker  height (m)
+    A          0.00000  fixed
+    B          1.00150
+
+    Measurements that fit worst:
+    line  from  to  measured (m)  misfit (mm)  mm/sqrt(km)
+       3  B     A       -1.00600        -4.50         3.67
+
+    Class 4.00 mm/sqrt(km): FAILED. Records checked: 2 of 3.
+    line  suspect    gap (mm)  loop (km)  score  look at lines
+       2  level A B     -6.00      2.000   4.24  2-3
+    Unchecked lines: 1
+
+    """
+  failed = below_class("4.00", stdout)
+  with_tool(() => {
+    expect run_command("--class 4 --worst 1", input: input)
+      == CommandResult { ..failed, stderr: unended(4) + failed.stderr }
   })
 }
 
