@@ -196,17 +196,3 @@ pub fn read_from(take file: io.Reader, keeps_records: Bool = false) -> Survey {
   for_each_line(file, (bytes, is_ended) => reader.add_line(bytes, is_ended))
   reader.finish()
 }
-
-pub fn parse(file: [u8]) -> Survey {
-  claim if succeeds { capacity.has_room_for(result.network) }
-
-  var reader = Reader { keeps_records: true }
-  var rest = file.strip_prefix("\u{feff}") else file
-  while not rest.is_empty() {
-    (bytes, after) = rest.cut('\n')
-    reader.add_line(bytes, is_ended: after is not none)
-    rest = after else []
-  }
-
-  reader.finish()
-}

@@ -1,3 +1,12 @@
+import system { FakeDisk, FakeStdin }
+
+// Reads a survey just as main does, from standard input. Other modules' tests use this too.
+pub fn parse(file: [u8]) -> Survey {
+  with Stdin = FakeStdin.new(file), Disk = FakeDisk.new() {
+    read_from(io.stdin(), keeps_records: true)
+  }
+}
+
 test "a survey is read with its comments, blank lines and Windows line endings" {
   file = "\u{feff}# Dike 7\r\n\nlevel p#1 é -0.25 500 # windy\nbenchmark é 1.5\r\nlevel\té p#1 +2"
   survey = parse(file)
