@@ -1,11 +1,9 @@
 // Reads the heights from the saved output of an earlier run, as README.md describes.
 import io
-import ./lines { for_each_line }
+import ./lines { InvalidLine, Line, Problem, for_each_line, has_stray_line_break }
 import ./names { Names, Register }
 import ./network { Reading }
-import ./survey { Problem, has_stray_line_break, parse_height }
-
-pub data InvalidRow { file: Text, line: Size, problem: Problem }
+import ./survey { parse_height }
 
 pub data NoHeading { file: Text }
 
@@ -30,13 +28,13 @@ fn Reader.add_row(edit self, words: [[u8]]) {
   @heights.push(parse_height(height.utf8() else fail Problem.not_utf8))
 }
 
-fn Reader.add_line(edit self, line: [u8], is_ended: Bool) {
-  if @stage is :below_table or (@stage is :above_table and not is_heading(line)) { return }
+fn Reader.add_line(edit self, line: Line) {
+  if @stage is :below_table or (@stage is :above_table and not is_heading(line.bytes)) { return }
 
   // The rows after such a break would pass for further words, and be lost.
-  if has_stray_line_break(line.utf8_lossy()) { fail Problem.stray_line_break }
+  if has_stray_line_break(line.bytes.utf8_lossy()) { fail Problem.stray_line_break }
 
-  words = line.words().list()
+  words = line.bytes.words().list()
   if @stage is :above_table {
     @stage = :in_table
   } else if words.is_empty() {
@@ -45,19 +43,16 @@ fn Reader.add_line(edit self, line: [u8], is_ended: Bool) {
     @add_row(words)
   }
 
-  if @stage is :in_table and not is_ended { fail Problem.cut_short }
+  if @stage is :in_table and not line.is_ended { fail Problem.cut_short }
 }
 
 // Returns the height that the file gives for each of the names, or none if it doesn't list it.
 pub fn read_from(take file: io.Reader, names: Names) -> List<Reading?> {
   file_name = file.name
-  var reader = Reader {}, line = 0
-  for_each_line(file, (bytes, is_ended) => {
-    line += 1
-    reader.add_line(bytes, is_ended) catch problem {
-      fail InvalidRow { file: file_name, line, problem }
-    }
-  })
+  var reader = Reader {}
+  for_each_line(file, line => reader.add_line(line)) catch InvalidLine(e) {
+    fail InvalidLine { ..e, file: file_name }
+  }
 
   if reader.stage is :above_table { fail NoHeading { file: file_name } }
 

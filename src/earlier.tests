@@ -29,7 +29,7 @@ test "a file without the heading is refused" {
 }
 
 fn problem_in(row: Str) -> Problem? {
-  _ = heights_in("\nmarker height (m)\na 0\ngone 0\n{row}\n") catch InvalidRow {
+  _ = heights_in("\nmarker height (m)\na 0\ngone 0\n{row}\n") catch InvalidLine {
     file: "old.txt",
     line: 5,
     problem,
@@ -59,13 +59,13 @@ test problem_in {
 
 test "a stray line break doesn't hide the rows after it" {
   hidden = "{each("\r", "\u{b}", "\u{c}", "\u{85}", "\u{2028}")}é 2\n"
-  expect heights_in("marker height (m) {hidden}") fails InvalidRow {
+  expect heights_in("marker height (m) {hidden}") fails InvalidLine {
     line: 1,
     problem: :stray_line_break,
     ..,
   }
 
-  expect heights_in("marker height (m)\na 1 fixed{hidden}") fails InvalidRow {
+  expect heights_in("marker height (m)\na 1 fixed{hidden}") fails InvalidLine {
     line: 2,
     problem: :stray_line_break,
     ..,
@@ -76,7 +76,7 @@ test "only a name and a height have to be UTF-8" {
   bad: List<u8> = [255]
   expect heights_in(concat([bad, "\nmarker height (m) ", bad, "\né 1 ", bad, "\n\n", bad]))
     == [none, meter, none]
-  expect heights_in(concat(["marker height (m)\n", each("", "a "), bad, " 1"])) fails InvalidRow {
+  expect heights_in(concat(["marker height (m)\n", each("", "a "), bad, " 1"])) fails InvalidLine {
     line: 2,
     problem: :not_utf8,
     ..,

@@ -12,6 +12,10 @@ test "lines come whole, even if they're longer than one read" (sizes: List<u8>, 
   io.save("file", each("", "\u{feff}") + text)
 
   var found = List<(Text, Bool)>()
-  for_each_line(io.reader("file"), (line, is_ended) => found.push((line.utf8_lossy(), is_ended)))
+  for_each_line(io.reader("file"), line => {
+    found.push((line.bytes.utf8_lossy(), line.is_ended))
+    expect line.number == found.size
+  })
+
   expect found == expected
 }

@@ -5,12 +5,13 @@ import io
 import system
 import ./accuracy { Class, Findings }
 import ./adjustment { Outcome, Settings }
-import ./earlier { InvalidRow, NoHeading }
+import ./earlier { NoHeading }
 import ./folding { Folded }
+import ./lines { InvalidLine }
 import ./network { Network, Picometers, Reading, Tolerance, Unanchored }
 import ./report
 import ./staffing
-import ./survey { InvalidLine, OverCapacity, Survey }
+import ./survey { OverCapacity, Survey }
 import ./threads { ThreadCount }
 import ./verdict { benchmarks_are_kept }
 
@@ -206,10 +207,9 @@ fn main() -> u8 {
   adjust_and_print(options) catch failure {
     stop(:bad_input, match failure {
       io.Error(e) => "{e}"
-      InvalidLine(e) => "line {e.line}: {e.problem.message}"
+      InvalidLine(e) => e.message()
       OverCapacity(_) => "the survey's rises and weights add up to too much for exact sums"
       EmptySurvey(_) => "the survey is empty"
-      InvalidRow(e) => "\"{e.file}\": line {e.line}: {e.problem.message}"
       NoHeading(e) => "\"{e.file}\": no line begins `marker height (m)`"
     })
   }

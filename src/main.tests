@@ -1,5 +1,6 @@
 // These tests run the real main on a simulated machine.
 import server/scenarios { CommandResult, run_command }
+import ./lines { Problem }
 
 const polder: Str = embed "../examples/polder.txt"
 
@@ -857,7 +858,7 @@ test "a bad file of heights is refused by its name and line" with scenarios {
     expect run_from("marker  height (m)\nB  1.01000\nC  2.02000\nB  1.01000\n", "", open_loop)
       == refusal("\"old.txt\": line 4: that name is listed twice")
     expect run_from("marker  height (m)\nB  1,01000\n", "", open_loop)
-      == refusal("\"old.txt\": line 2: {survey.Problem.bad_height.message}")
+      == refusal("\"old.txt\": line 2: {Problem.bad_height.message}")
     expect run_from("last year\nmarker height (m)\nA 0\nGONE", "", "benchmark A 0\nlevel A B 1\n")
       == refusal("\"old.txt\": line 4: expected a marker's name and its height")
     expect run_from(open_loop, "", open_loop)
@@ -1163,7 +1164,7 @@ test "wherever a saved output is cut, it's refused or no change is wrong" with s
         expect result.stdout.lines()
           .all(row => row.contains("new") or uncut.stdout.lines().has(row))
       } else if last_words is [_] | [_, "-"] {
-        problem: survey.Problem = if last_words.size == 1 { :unknown_row } else { :bad_height }
+        problem: Problem = if last_words.size == 1 { :unknown_row } else { :bad_height }
         expect result == refusal("\"old.txt\": line {lines.size}: {problem.message}")
       } else {
         expect result == cut_short(lines.size)

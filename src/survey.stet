@@ -1,7 +1,7 @@
 // Reads a survey's file, whose format is in README.md.
 import io
 import ./capacity
-import ./lines { for_each_line }
+import ./lines { Line, Problem, for_each_line, has_stray_line_break }
 import ./names { Names, Register }
 import ./network { Marker, Measurement, Network, Reading, Weight, weight_of_one_kilometer }
 import ./record { Record, datum, point_of }
@@ -11,23 +11,6 @@ type Meters = Decimal(12)  // Its units are picometers.
 const picometers_per_meter = 1_000_000_000_000
 const picometers_per_digit: List<Int> = List.filled_by(13, places => 10.pow(12 - places))
 const weight_of_one_meter = 1000 * weight_of_one_kilometer
-
-// What can be wrong with a line of a survey, or of an earlier run's heights.
-pub table Problem     | message: Str {
-  not_utf8            | "the line isn't UTF-8"
-  stray_line_break    | "a line has to end with LF or CR LF"
-  unknown_record      | "expected `benchmark NAME HEIGHT` or `level FROM TO RISE [LENGTH]`"
-  invisible_character | "a name can't hold an invisible character"
-  bad_height          | "a height or a rise has to be from -1000000 to 1000000 m, with at most 12 decimals"
-  bad_length          | "a length has to be from 1 to 1000000 m, with at most 12 decimals"
-  same_marker         | "a measurement needs two different markers"
-  repeated_benchmark  | "that benchmark already has a height"
-  unknown_row         | "expected a marker's name and its height"
-  repeated_name       | "that name is listed twice"
-  cut_short           | "the line has no line ending, so the file may be cut short"
-}
-
-pub data InvalidLine { line: Size, problem: Problem }
 
 // Each line is in range, but together they could overflow a sum.
 pub data OverCapacity {}
@@ -52,7 +35,6 @@ type Reader {
   measurements: List<Measurement> = [],
   register: Register = Register.new(),
   jumps: List<Jump> = [],
-  line: Size = 0,
   unended_line: Size? = none,
 }
 
@@ -110,36 +92,30 @@ fn Reader.marker(edit self, name: Str) -> u32 {
   number
 }
 
-fn Reader.add_benchmark(edit self, name: Str, height: Reading) {
+fn Reader.add_benchmark(edit self, line: Size, name: Str, height: Reading) {
   number = @marker(name)
   edit marker = @markers[number]
   if not marker.is_free() { fail Problem.repeated_benchmark }
   marker.fixed_height = height
   if @keeps_records {
-    @records.push(Record {
-      line: @line,
-      from: datum,
-      to: point_of(number),
-      rise: height,
-      length: 0,
-    })
+    @records.push(Record { line, from: datum, to: point_of(number), rise: height, length: 0 })
   }
 }
 
-fn Reader.add_measurement(edit self, start: Str, end: Str, reading: Str, meters: Str?) {
+fn Reader.add_measurement(edit self, line: Size, start: Str, end: Str, reading: Str, meters: Str?) {
   (from, to) = (@marker(start), @marker(end))
   if from == to { fail Problem.same_marker }
   length = meters.map(parse_length)
   weight = length.map(weight_of) else weight_of_one_kilometer
-  if @jumps.last()?.line_of(@measurements.size) != @line {
-    @jumps.push(Jump { measurement: @measurements.size, line: @line })
+  if @jumps.last()?.line_of(@measurements.size) != line {
+    @jumps.push(Jump { measurement: @measurements.size, line })
   }
 
   rise = parse_height(reading)
   @measurements.push(Measurement { from, to, rise, weight })
   if @keeps_records {
     @records.push(Record {
-      line: @line,
+      line,
       from: point_of(from),
       to: point_of(to),
       rise,
@@ -148,13 +124,9 @@ fn Reader.add_measurement(edit self, start: Str, end: Str, reading: Str, meters:
   }
 }
 
-// An editor may show a new line after one of these, which a comment would otherwise swallow.
-fn is_line_break(char: Char) -> Bool { char is '\n'..='\r' | '\u{85}' | '\u{2028}' | '\u{2029}' }
-
-pub inline fn has_stray_line_break(line: Str) -> Bool { line.trim().chars.any(is_line_break) }
-
-fn Reader.add_record(edit self, bytes: [u8]) {
-  text = bytes.utf8() else fail Problem.not_utf8
+fn Reader.add_line(edit self, line: Line) {
+  if not line.is_ended { @unended_line = line.number }
+  text = line.bytes.utf8() else fail Problem.not_utf8
   if has_stray_line_break(text) { fail Problem.stray_line_break }
 
   var words: [Str; 5] = [""; 5], count = 0
@@ -167,17 +139,11 @@ fn Reader.add_record(edit self, bytes: [u8]) {
 
   match words[..count] {
     [] => {}
-    ["benchmark", name, height] => @add_benchmark(name, parse_height(height))
-    ["level", start, end, rise] => @add_measurement(start, end, rise, none)
-    ["level", start, end, rise, length] => @add_measurement(start, end, rise, length)
+    ["benchmark", name, height] => @add_benchmark(line.number, name, parse_height(height))
+    ["level", start, end, rise] => @add_measurement(line.number, start, end, rise, none)
+    ["level", start, end, rise, length] => @add_measurement(line.number, start, end, rise, length)
     else => fail Problem.unknown_record
   }
-}
-
-fn Reader.add_line(edit self, bytes: [u8], is_ended: Bool) {
-  @line += 1
-  if not is_ended { @unended_line = @line }
-  @add_record(bytes) catch problem { fail InvalidLine { line: @line, problem } }
 }
 
 fn Reader.finish(take self) -> Survey {
@@ -193,6 +159,6 @@ pub fn read_from(take file: io.Reader, keeps_records: Bool = false) -> Survey {
   claim if succeeds { capacity.has_room_for(result.network) }
 
   var reader = Reader { keeps_records }
-  for_each_line(file, (bytes, is_ended) => reader.add_line(bytes, is_ended))
+  for_each_line(file, line => reader.add_line(line))
   reader.finish()
 }

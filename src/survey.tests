@@ -1,4 +1,5 @@
 import system { FakeDisk, FakeStdin }
+import ./lines { InvalidLine }
 
 // Reads a survey just as main does, from standard input. Other modules' tests use this too.
 pub fn parse(file: [u8]) -> Survey {
@@ -36,7 +37,10 @@ fn refusal_of(file: Str) -> InvalidLine? {
 }
 
 fn problem_in(line: Str) -> Problem? {
-  _ = parse("benchmark a 0\n{line}\n") catch InvalidLine { line: 2, problem } { return problem }
+  _ = parse("benchmark a 0\n{line}\n") catch InvalidLine { file: none, line: 2, problem } {
+    return problem
+  }
+
   none
 }
 
@@ -57,7 +61,7 @@ test problem_in {
   "level a a 1"               => :same_marker
 }
 
-expect parse([255]) fails InvalidLine { line: 1, problem: :not_utf8 }
+expect parse([255]) fails InvalidLine { file: none, line: 1, problem: :not_utf8 }
 
 test "each measurement's line is remembered" (is_measurement: List<Bool>) {
   survey = parse(is_measurement.map(it => if it { "level a b 0" } else { "#" }).join("\n"))
