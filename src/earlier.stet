@@ -3,7 +3,7 @@ import io
 import ./lines { InvalidLine, Line, Problem, for_each_line, has_stray_line_break }
 import ./names { Names, Register }
 import ./network { Reading }
-import ./survey { parse_height }
+import ./numbers { parse_height }
 
 pub data NoHeading { file: Text }
 

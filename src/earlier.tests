@@ -1,4 +1,5 @@
 import system { FakeDisk }
+import ./survey
 
 with Fs, Disk, FileInfo, FileControl = FakeDisk.new()
 

@@ -154,12 +154,3 @@ test "a name is refused just for an invisible character, which a comment may hol
 test "two spellings of an accent make two markers" {
   expect parse("level \u{e9} e\u{301} 1").names.count() == 2
 }
-
-test "a number is read as Decimal reads it" (whole: u32, fraction: u64, places: u8) {
-  digits = fraction.zero_pad(14)
-  start = "{each("", "-", "+", "--", ".")}{whole % each(10, 1_100_000)}"
-  word = "{start}{each(".", "", "e", ".0.")}{digits[..places % 15]}"
-  expect picometers(word) == Meters.read(word)?.units
-}
-
-expect picometers(each("", "-", ".", "-.")) is none
