@@ -19,8 +19,12 @@ import ./worker {
 // `limit` is the most adjustments that one thread may make.
 pub data Settings { threads: ThreadCount, tolerance: Tolerance, limit: Size }
 
-// There's a height for each marker, and a tally for each thread.
-pub data Outcome { verdict: Verdict, heights: List<Picometers>, tallies: List<Tally> }
+pub data Outcome {
+  settings: Settings,  // those that the run was made with
+  verdict: Verdict,
+  heights: List<Picometers>,  // one for each marker
+  tallies: List<Tally>,       // one for each thread
+}
 
 fn gather_books(take heights: List<Picometers>, take workers: List<Finished>) -> Books {
   claim are_gathered(result, heights, workers)
@@ -80,5 +84,5 @@ pub fn run(network: Network, take start: List<Picometers>, settings: Settings) -
     panic("the threads stopped with work left to do")
   }
 
-  Outcome { verdict, heights: books.heights, tallies }
+  Outcome { settings, verdict, heights: books.heights, tallies }
 }

@@ -44,15 +44,12 @@ table Exit    | code: u8 {
 
 type EmptySurvey {}
 
-fn Options.settings_for(self, network: Network) -> Settings {
-  count = @threads else staffing.useful_threads(network, cores.count())
-  Settings { threads: count, tolerance: @tolerance, limit: @limit }
-}
-
 fn adjust(network: Network, take start: List<Picometers>, options: Options) -> Outcome {
   proved require start.size == network.markers.size, benchmarks_are_kept(network, start)
 
-  outcome = adjustment.run(network, start, options.settings_for(network))
+  thread_count = options.threads else staffing.useful_threads(network, cores.count())
+  settings = Settings { threads: thread_count, tolerance: options.tolerance, limit: options.limit }
+  outcome = adjustment.run(network, start, settings)
   if options.stats { io.print_error(report.traffic(outcome.tallies)) }
   outcome
 }
@@ -167,7 +164,7 @@ fn adjust_and_print(options: Options) -> u8 {
       and shown.names == given.names
   }
 
-  claim before report.results(shown, printed, _, _, _) {
+  claim before report.results(shown, printed, _, _) {
     last adjustment.run returned judged
       and printed.heights == judged.heights
       and benchmarks_are_kept(shown.network, printed.heights)
@@ -186,7 +183,7 @@ fn adjust_and_print(options: Options) -> u8 {
   network = surveyed.network
   outcome = adjust(network, start, options)
   findings = check_class(surveyed, outcome, options)
-  var text = report.results(surveyed, outcome, options.settings_for(network), options.worst, listed)
+  var text = report.results(surveyed, outcome, options.worst, listed)
   if findings is some(found) { text.add("\n{report.findings(surveyed, found)}") }
   io.write_stdout(text) catch e {
     warn_if_cut_short(surveyed)

@@ -1,7 +1,7 @@
 // Words the outcome of a run for a surveyor.
 import unicode
 import ./accuracy { Findings, Suspect }
-import ./adjustment { Outcome, Settings }
+import ./adjustment { Outcome }
 import ./network { Measurement, Network, Picometers, Reading, weight_of_one_kilometer }
 import ./record { Record, marker_at }
 import ./survey { Survey }
@@ -39,7 +39,8 @@ fn meters(length: Picometers) -> Text { length_text(length, 5) }
 
 fn millimeters(length: Picometers) -> Text { length_text(length, 2) }
 
-fn verdict_text(outcome: Outcome, settings: Settings) -> Text {
+fn verdict_text(outcome: Outcome) -> Text {
+  settings = outcome.settings
   match outcome.verdict {
     :settled => "Settled: every imbalance is within {settings.tolerance} pm, and no correction is in transit.\n"
     :unsettled(count) => {
@@ -159,7 +160,6 @@ fn fits_table(survey: Survey, fits: [Fit]) -> Text {
 pub fn results(
   survey: Survey,
   outcome: Outcome,
-  settings: Settings,
   worst_count: Size,
   earlier: List<Reading?>?,
 ) -> Text {
@@ -169,7 +169,7 @@ pub fn results(
     plain_heights_table(survey, outcome.heights, earlier)
   }
 
-  var text = "{verdict_text(outcome, settings)}\n{heights}"
+  var text = "{verdict_text(outcome)}\n{heights}"
   fits = worst_fits(survey.network, outcome.heights, worst_count)
   if not fits.is_empty() {
     text.add("\nMeasurements that fit worst:\n{fits_table(survey, fits)}")
