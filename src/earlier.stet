@@ -2,7 +2,7 @@
 import io
 import ./lines { InvalidLine, Line, Problem, for_each_line, has_stray_line_break }
 import ./names { Names, Register }
-import ./network { Reading }
+import ./network { EarlierHeights, Reading }
 import ./numbers { parse_height }
 
 pub data NoHeading { file: Text }
@@ -47,7 +47,7 @@ fn Reader.add_line(edit self, line: Line) {
 }
 
 // Returns the height that the file gives for each of the names, or none if it doesn't list it.
-pub fn read_from(take file: io.Reader, names: Names) -> List<Reading?> {
+pub fn read_from(take file: io.Reader, names: Names) -> EarlierHeights {
   file_name = file.name
   var reader = Reader {}
   for_each_line(file, line => reader.add_line(line)) catch InvalidLine(e) {

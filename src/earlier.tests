@@ -6,7 +6,7 @@ with Fs, Disk, FileInfo, FileControl = FakeDisk.new()
 const meter = 1_000_000_000_000
 
 // Returns the heights that the file gives to a, é and marker.
-fn heights_in(file: [u8]) -> List<Reading?> {
+fn heights_in(file: [u8]) -> EarlierHeights {
   io.save("old.txt", file)
   read_from(io.reader("old.txt"), survey.parse("level a é 0\nlevel é marker 0").names)
 }

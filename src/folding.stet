@@ -5,7 +5,7 @@
 // misfit by length. That just picks the start, since the verdict comes from the whole network.
 part folding_sources
 
-import ./network { Marker, Measurement, Network, Picometers, Reading }
+import ./network { EarlierHeights, Marker, Measurement, Network, Picometers }
 
 // A tie's weight is this much finer than a measurement's, so that rounding doesn't add up in a
 // line.
@@ -148,8 +148,8 @@ pub fn fold(take network: Network) -> Folded {
 }
 
 // Returns the junctions' first heights, given any earlier ones of the whole network's markers.
-pub fn Folded.first_heights(self, earlier: List<Reading?>?) -> List<Picometers> {
-  @junctions.first_heights(earlier.map(listed => @kept.map(marker => listed[marker])))
+pub fn Folded.first_heights(self, earlier: EarlierHeights?) -> List<Picometers> {
+  @junctions.first_heights(earlier.map(by_marker => @kept.map(marker => by_marker[marker])))
 }
 
 // Returns a height for every marker of the whole network, given those of the junctions.

@@ -8,7 +8,7 @@ import ./adjustment { Outcome, Settings }
 import ./earlier { NoHeading }
 import ./folding { Folded }
 import ./lines { InvalidLine }
-import ./network { Network, Picometers, Reading, Tolerance, Unanchored }
+import ./network { EarlierHeights, Network, Picometers, Tolerance, Unanchored }
 import ./report
 import ./staffing
 import ./survey { OverCapacity, Survey }
@@ -44,7 +44,12 @@ table Exit    | code: u8 {
 
 type EmptySurvey {}
 
-fn adjust(network: Network, take start: List<Picometers>, options: Options) -> Outcome {
+fn read_earlier_heights(surveyed: Survey, options: Options) -> EarlierHeights? {
+  options.start.map(file => earlier.read_from(io.reader(file.path()), surveyed.names))
+}
+
+// Makes one run of the threads.
+fn adjust_from(network: Network, take start: List<Picometers>, options: Options) -> Outcome {
   proved require start.size == network.markers.size, benchmarks_are_kept(network, start)
 
   thread_count = options.threads else staffing.useful_threads(network, cores.count())
@@ -54,36 +59,50 @@ fn adjust(network: Network, take start: List<Picometers>, options: Options) -> O
   outcome
 }
 
-fn starting_heights(
+// Makes a run on the junctions alone, and returns the heights that it gives the whole network. They
+// needn't settle, since the verdict comes from the run that starts there.
+fn adjust_junctions(
   edit network: Network,
-  listed: List<Reading?>?,
+  earlier: EarlierHeights?,
   options: Options,
 ) -> List<Picometers> {
+  claim network.markers == old network.markers and network.measurements == old network.measurements
+  claim result.size == network.markers.size and benchmarks_are_kept(network, result)
+
+  // The network is given up for this run, so that a mesh isn't in memory twice.
+  folded = folding.fold(replace(edit network, Network.new([], [])))
+  outcome = adjust_from(folded.junctions, folded.first_heights(earlier), options)
+  network = folded.whole_network()
+  folded.unfold(outcome.heights)
+}
+
+// Returns the outcome of a run on the whole network. Unless --no-fold is given, one on the
+// junctions comes first.
+fn adjust_network(edit network: Network, earlier: EarlierHeights?, options: Options) -> Outcome {
   // Only the survey as it was given can be refused, so folding has no say in that.
   claim fails == (Network.check_ties(old network) failed _)
   claim network.markers == old network.markers and network.measurements == old network.measurements
-  claim if succeeds {
-    result.size == network.markers.size and benchmarks_are_kept(network, result)
-  }
 
-  claim if succeeds and options.no_fold {
-    result
-      == if options.limit == 0 { network.first_heights(listed) } else { network.carried_heights() }
+  claim before adjustment.run(_, start, _) {
+    if options.no_fold and options.limit == 0 {
+      start == (old network).first_heights(earlier)
+    } else if options.no_fold {
+      start == (old network).carried_heights()
+    }
   }
 
   network.check_ties()
 
   // Earlier heights put all of a sinking into the legs that tie the sunken part. If those are long,
   // they pull too weakly to move it, so only a run that adjusts nothing starts there.
-  held = if options.limit == 0 { listed } else { none }
-  if options.no_fold { return network.first_heights(held) }
+  earlier_to_start_from = if options.limit == 0 { earlier } else { none }
+  start = if options.no_fold {
+    network.first_heights(earlier_to_start_from)
+  } else {
+    adjust_junctions(edit network, earlier_to_start_from, options)
+  }
 
-  // The network is given up for this run, so that a mesh isn't in memory twice. The junctions
-  // needn't settle, since the verdict comes from the run on the whole network.
-  folded = folding.fold(replace(edit network, Network.new([], [])))
-  outcome = adjust(folded.junctions, folded.first_heights(held), options)
-  network = folded.whole_network()
-  folded.unfold(outcome.heights)
+  adjust_from(network, start, options)
 }
 
 // Returns none if there's no class to meet, or the run didn't settle.
@@ -175,15 +194,13 @@ fn adjust_and_print(options: Options) -> u8 {
     keeps_records: options.class is not none,
   )
   if surveyed.network.markers.is_empty() { fail EmptySurvey {} }
-  listed = options.start.map(file => earlier.read_from(io.reader(file.path()), surveyed.names))
-  start = starting_heights(edit surveyed.network, listed, options) catch Unanchored(e) {
+  earlier = read_earlier_heights(surveyed, options)
+  outcome = adjust_network(edit surveyed.network, earlier, options) catch Unanchored(e) {
     return stop(:bad_input, "no measurements tie {surveyed.names.get(e.marker)} to a benchmark")
   }
 
-  network = surveyed.network
-  outcome = adjust(network, start, options)
   findings = check_class(surveyed, outcome, options)
-  var text = report.results(surveyed, outcome, options.worst, listed)
+  var text = report.results(surveyed, outcome, options.worst, earlier)
   if findings is some(found) { text.add("\n{report.findings(surveyed, found)}") }
   io.write_stdout(text) catch e {
     warn_if_cut_short(surveyed)

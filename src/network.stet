@@ -10,6 +10,9 @@ pub const largest_reading = 1_000_000_000_000_000_000
 // A height or a rise as a survey gives it, in picometers.
 pub type Reading = Int where -largest_reading <= it <= largest_reading
 
+// The height that a saved output gives for each marker, or none for one that it doesn't list.
+pub type EarlierHeights = List<Reading?>
+
 // How much a measurement counts. It's inversely proportional to the length that was leveled.
 pub type Weight = Int where it >= 1
 
@@ -236,11 +239,11 @@ pub fn Network.carried_heights(self) -> List<Picometers> {
 }
 
 // Starts each free marker at its earlier height, if it has one. The others' heights are carried.
-pub fn Network.first_heights(self, earlier: List<Reading?>?) -> List<Picometers> {
+pub fn Network.first_heights(self, earlier: EarlierHeights?) -> List<Picometers> {
   claim result.size == @markers.size and every at, marker in @markers {
     if marker.fixed_height is some(fixed) {
       result[at] == fixed
-    } else if earlier is some(listed) and listed[at] is some(height) {
+    } else if earlier is some(by_marker) and by_marker[at] is some(height) {
       result[at] == height
     } else {
       result[at] == @carried_heights()[at]
@@ -248,9 +251,9 @@ pub fn Network.first_heights(self, earlier: List<Reading?>?) -> List<Picometers>
   }
 
   var heights = @carried_heights()
-  listed = earlier else return heights
+  by_marker = earlier else return heights
   for at, marker in @markers {
-    if listed[at] is some(height) and marker.is_free() { heights[at] = height }
+    if by_marker[at] is some(height) and marker.is_free() { heights[at] = height }
   }
 
   heights

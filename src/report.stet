@@ -2,7 +2,9 @@
 import unicode
 import ./accuracy { Findings, Suspect }
 import ./adjustment { Outcome }
-import ./network { Measurement, Network, Picometers, Reading, weight_of_one_kilometer }
+import ./network {
+  EarlierHeights, Measurement, Network, Picometers, Reading, weight_of_one_kilometer,
+}
 import ./record { Record, marker_at }
 import ./survey { Survey }
 import ./worker { Tally }
@@ -61,14 +63,15 @@ fn change_since(earlier: Reading, height: Picometers) -> Picometers {
 fn plain_heights_table(
   survey: Survey,
   heights: [Picometers],
-  earlier: List<Reading?>? = none,
+  earlier: EarlierHeights? = none,
 ) -> Text {
   var rows: List<List<Text>> = [["marker", "height (m)"]]
   if earlier is not none { rows[0].push("change (mm)") }
   for at, marker in survey.network.markers {
     var row: List<Text> = [survey.names.get(at), meters(heights[at])]
-    if earlier is some(listed) {
-      row.push(listed[at].map(height => millimeters(change_since(height, heights[at]))) else "new")
+    if earlier is some(by_marker) {
+      change = by_marker[at].map(height => change_since(height, heights[at]))
+      row.push(change.map(millimeters) else "new")
     }
 
     if not marker.is_free() { row.push("fixed") }
@@ -161,7 +164,7 @@ pub fn results(
   survey: Survey,
   outcome: Outcome,
   worst_count: Size,
-  earlier: List<Reading?>?,
+  earlier: EarlierHeights?,
 ) -> Text {
   heights = if earlier is none {
     heights_table(survey, outcome.heights)
