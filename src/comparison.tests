@@ -7,7 +7,7 @@ fn last_comparison(file: Str) -> Text {
   surveyed = survey.parse(file.replace(", ", "\n"))
   surveyed.network.check_ties()
   if surveyed.records.is_empty() { return "empty" }
-  comparisons = Comparisons(surveyed.network.markers.size + 1, surveyed.records)
+  comparisons = Comparisons(surveyed.point_count(), surveyed.records)
   last = comparisons.all()[surveyed.records.size - 1] else return "unchecked"
   "{last.gap} {last.loop_length} {last.score}"
 }

@@ -4,7 +4,7 @@ import ./survey
 
 fn unchecked_lines(file: Str) -> List<Size> {
   surveyed = survey.parse(file.replace(", ", "\n"))
-  is_checked = find_checked(surveyed.network.markers.size + 1, surveyed.records)
+  is_checked = find_checked(surveyed.point_count(), surveyed.records)
   surveyed.records.map(one => one.line).filter(line => not is_checked[line - 1])
 }
 

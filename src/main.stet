@@ -1,14 +1,18 @@
 // level [OPTIONS] [FILE]
+part main_claims
+
 import cli
 import cores
 import io
 import system
 import ./accuracy { Class, Findings }
 import ./adjustment { Outcome, Settings }
+import ./comparison { Score }
 import ./earlier { NoHeading }
 import ./folding { Folded }
 import ./lines { InvalidLine }
 import ./network { EarlierHeights, Network, Picometers, Tolerance, Unanchored }
+import ./record { Record }
 import ./report
 import ./staffing
 import ./survey { OverCapacity, Survey }
@@ -108,12 +112,7 @@ fn adjust_network(edit network: Network, earlier: EarlierHeights?, options: Opti
 // Returns none if there's no class to meet, or the run didn't settle.
 fn check_class(surveyed: Survey, outcome: Outcome, options: Options) -> Findings? {
   if outcome.verdict is not :settled { return none }
-  accuracy.check(
-    surveyed.network.markers.size + 1,
-    surveyed.records,
-    try options.class,
-    options.worst,
-  )
+  accuracy.check(surveyed.point_count(), surveyed.records, try options.class, options.worst)
 }
 
 fn stop(exit: Exit, message: Str) -> u8 {
@@ -128,65 +127,19 @@ fn warn_if_cut_short(surveyed: Survey) {
 }
 
 fn adjust_and_print(options: Options) -> u8 {
-  // A script can trust an exit code of 0, which is about the whole survey.
-  claim if succeeds and result == 0 {
-    last survey.read_from returned given
-      and last adjustment.run(whole) returned judged
-      and whole.markers == given.network.markers
-      and whole.measurements == given.network.measurements
-      and judged.verdict is :settled
-      and io.write_stdout returned _
-  }
+  // A script can trust an exit code of 0.
+  claim if succeeds and result == 0 { has_settled_whole_survey() and io.write_stdout returned _ }
+  claim if succeeds and result == 0 and options.class is some(class) { has_met_class(class) }
 
-  claim if succeeds and result == 0 and options.class is some(wanted) {
-    last survey.read_from(keeps_records: true) returned given
-      and last accuracy.check(point_count, records, class) returned found
-      and point_count == given.network.markers.size + 1
-      and records == given.records
-      and class == wanted
-      and found.has_passed
-  }
-
-  // Unless the limit is 0, each run starts from heights that come from this year's survey alone.
-  claim before adjustment.run(adjusted, start, _) {
-    if adjusted.carried_heights() returns carried {
-      options.limit == 0
-        or start == carried
-        or (last Folded.unfold returned unfolded and start == unfolded)
-    }
-  }
-
-  claim before Folded.unfold(_, junction_heights) {
-    last adjustment.run returned first and junction_heights == first.heights
-  }
-
-  // Only a settled run is checked, and the heights that are printed are the threads' own.
-  claim before accuracy.check(_, _, _, _) {
-    last adjustment.run returned judged and judged.verdict is :settled
-  }
-
-  // The check is given only the survey and the options, so no earlier height can reach it.
+  claim before adjustment.run(network, start, _) { may_start_from(network, start, options) }
+  claim before Folded.unfold(_, heights) { are_latest_heights(heights) }
   claim before accuracy.check(point_count, records, class, most_suspects) {
-    last survey.read_from returned given
-      and point_count == given.network.markers.size + 1
-      and records == given.records
-      and options.class is some(wanted)
-      and class == wanted
-      and most_suspects == options.worst
+    may_check(point_count, records, class, most_suspects, options)
   }
 
-  claim before report.findings(shown, printed) {
-    last survey.read_from returned given
-      and last accuracy.check returned found
-      and printed == found
-      and shown.records == given.records
-      and shown.names == given.names
-  }
-
-  claim before report.results(shown, printed, _, _) {
-    last adjustment.run returned judged
-      and printed.heights == judged.heights
-      and benchmarks_are_kept(shown.network, printed.heights)
+  claim before report.findings(shown, found) { are_latest_findings(shown, found) }
+  claim before report.results(shown, outcome, _, _) {
+    are_latest_heights(outcome.heights) and benchmarks_are_kept(shown.network, outcome.heights)
   }
 
   var surveyed = survey.read_from(

@@ -37,6 +37,9 @@ type Reader {
 
 fn Jump.line_of(self, measurement: Size) -> Size { @line + measurement - @measurement }
 
+// The records join the markers and one more point, which is the datum.
+pub fn Survey.point_count(self) -> Size { @network.markers.size + 1 }
+
 // Returns where the file has the measurement with this index.
 pub fn Survey.line_of(self, measurement: Size) -> Size {
   @jumps[@jumps.partition_point(jump => jump.measurement <= measurement) - 1].line_of(measurement)
