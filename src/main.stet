@@ -47,6 +47,16 @@ table Exit    | code: u8 {
 }
 
 type EmptySurvey {}
+type UntiedMarker { name: Text }
+
+fn read_survey(options: Options) -> Survey {
+  surveyed = survey.read_from(
+    io.reader_or_stdin(options.file?.path()),
+    keeps_records: options.class is not none,
+  )
+  if surveyed.network.markers.is_empty() { fail EmptySurvey {} }
+  surveyed
+}
 
 fn read_earlier_heights(surveyed: Survey, options: Options) -> EarlierHeights? {
   options.start.map(file => earlier.read_from(io.reader(file.path()), surveyed.names))
@@ -115,8 +125,18 @@ fn check_class(surveyed: Survey, outcome: Outcome, options: Options) -> Findings
   accuracy.check(surveyed.point_count(), surveyed.records, try options.class, options.worst)
 }
 
-fn stop(exit: Exit, message: Str) -> u8 {
-  io.report(exit.code, "level: {system.unquoted_line(message)}")
+// Returns the error if any of the output was lost.
+fn print_results(
+  surveyed: Survey,
+  earlier: EarlierHeights?,
+  outcome: Outcome,
+  findings: Findings?,
+  options: Options,
+) -> io.Error? {
+  var text = report.results(surveyed, outcome, options.worst, earlier)
+  if findings is some(found) { text.add("\n{report.findings(surveyed, found)}") }
+  io.write_stdout(text) catch e { return e }
+  none
 }
 
 // This follows the output, where it doesn't scroll away.
@@ -126,7 +146,26 @@ fn warn_if_cut_short(surveyed: Survey) {
   }
 }
 
-fn adjust_and_print(options: Options) -> u8 {
+fn stop(exit: Exit, message: Str) -> u8 {
+  io.report(exit.code, "level: {system.unquoted_line(message)}")
+}
+
+// Returns the exit code, and gives the closing message of any but 0.
+fn conclude(outcome: Outcome, findings: Findings?, output_error: io.Error?) -> u8 {
+  claim (result == 0)
+    == (output_error is none and outcome.verdict is :settled and findings?.has_passed != false)
+
+  if output_error is some(e) { return stop(:output_lost, "the output is incomplete: {e}") }
+  if findings is some(found) and not found.has_passed {
+    return stop(:failed, "the survey isn't shown to meet class {found.class}")
+  }
+
+  if outcome.verdict is :settled { return Exit.settled.code }
+  stop(:at_limit, "these heights aren't final. See --limit in --help")
+}
+
+// Returns the exit code, or fails if the input is refused.
+fn process_survey(options: Options) -> u8 {
   // A script can trust an exit code of 0.
   claim if succeeds and result == 0 { has_settled_whole_survey() and io.write_stdout returned _ }
   claim if succeeds and result == 0 and options.class is some(class) { has_met_class(class) }
@@ -142,41 +181,27 @@ fn adjust_and_print(options: Options) -> u8 {
     are_latest_heights(outcome.heights) and benchmarks_are_kept(shown.network, outcome.heights)
   }
 
-  var surveyed = survey.read_from(
-    io.reader_or_stdin(options.file?.path()),
-    keeps_records: options.class is not none,
-  )
-  if surveyed.network.markers.is_empty() { fail EmptySurvey {} }
+  var surveyed = read_survey(options)
   earlier = read_earlier_heights(surveyed, options)
   outcome = adjust_network(edit surveyed.network, earlier, options) catch Unanchored(e) {
-    return stop(:bad_input, "no measurements tie {surveyed.names.get(e.marker)} to a benchmark")
+    fail UntiedMarker { name: surveyed.names.get(e.marker) }
   }
 
   findings = check_class(surveyed, outcome, options)
-  var text = report.results(surveyed, outcome, options.worst, earlier)
-  if findings is some(found) { text.add("\n{report.findings(surveyed, found)}") }
-  io.write_stdout(text) catch e {
-    warn_if_cut_short(surveyed)
-    return stop(:output_lost, "the output is incomplete: {e}")
-  }
-
+  output_error = print_results(surveyed, earlier, outcome, findings, options)
   warn_if_cut_short(surveyed)
-  if findings is some(found) and not found.has_passed {
-    return stop(:failed, "the survey isn't shown to meet class {found.class}")
-  }
-
-  if outcome.verdict is :settled { return Exit.settled.code }
-  stop(:at_limit, "these heights aren't final. See --limit in --help")
+  conclude(outcome, findings, output_error)
 }
 
 fn main() -> u8 {
   options = cli.read<Options>("level") catch e { return cli.report(e) }
-  adjust_and_print(options) catch failure {
+  process_survey(options) catch failure {
     stop(:bad_input, match failure {
       io.Error(e) => "{e}"
       InvalidLine(e) => e.message()
       OverCapacity(_) => "the survey's rises and weights add up to too much for exact sums"
       EmptySurvey(_) => "the survey is empty"
+      UntiedMarker(e) => "no measurements tie {e.name} to a benchmark"
       NoHeading(e) => "\"{e.file}\": no line begins `marker height (m)`"
     })
   }

@@ -1,4 +1,4 @@
-// The terms of the claims on `adjust_and_print`. Each asks about the calls that it has made so far.
+// The terms of the claims on `process_survey`. Each asks about the calls that it has made so far.
 part of main
 
 // The last run was on just the markers and measurements that were read, and it settled.
