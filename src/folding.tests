@@ -1,5 +1,5 @@
 import ./least_squares { best_heights }
-import ./samples { District, Sketch, draw, lay_out, triangle }
+import ./samples { District, Sketch, draw, lay_out, survey_of, triangle }
 import ./survey
 
 test "a single loop folds down to its benchmark" {
@@ -10,7 +10,7 @@ test "a single loop folds down to its benchmark" {
 
 test "spurs, lines and repeats are folded, and junctions are kept" {
   pairs = ["a b", "a c", "a d", "b c", "b d", "c line", "line c", "line d", "line spur"]
-  network = survey.parse("benchmark a 0\n" + pairs.map(pair => "level {pair} 1").join("\n")).network
+  network = survey.parse(survey_of(pairs)).network
   folded = fold(network)
   expect folded.kept == [0, 1, 2, 3] and folded.junctions.markers.size == 4  // a, b, c and d
   expect folded.junctions.measurements.size == 6
@@ -18,7 +18,7 @@ test "spurs, lines and repeats are folded, and junctions are kept" {
 
 test "each junction starts from its own earlier height" {
   pairs = ["a spur", "a b", "c line", "line d", "a c", "a d", "b c", "b d"]
-  network = survey.parse("benchmark a 0\n" + pairs.map(pair => "level {pair} 1").join("\n")).network
+  network = survey.parse(survey_of(pairs)).network
 
   // The markers are a, spur, b, c, line and d.
   expect fold(network).first_heights([1, 2, 3, none, 5, 6]) == [0, 3, 1_000_000_000_000, 6]
@@ -45,6 +45,6 @@ test "a folded network can be had back" (sketch: Sketch, district: District) {
 
 test "only the measurements that folding changes are set aside" {
   pairs = ["a b", "c a", "a d", "b c", "d b", "b d", "c line", "line d"]
-  network = survey.parse("benchmark a 0\n" + pairs.map(pair => "level {pair} 1").join("\n")).network
+  network = survey.parse(survey_of(pairs)).network
   expect fold(network).aside == network.measurements[4..]
 }

@@ -1,10 +1,35 @@
 // These tests run the real main on a simulated machine.
 import server/scenarios { CommandResult, run_command }
 import ./lines { Problem }
+import ./samples
 
 const polder: Str = embed "../examples/polder.txt"
 
 const small_loop = "benchmark a 1\nlevel a b 1\nlevel b c 2\nlevel c a -2.994 4000\n"
+
+const open_loop = "benchmark A 0\nlevel A B 1\nlevel B C 1\nlevel C A -2.030\n"
+
+// What open_loop gives with `--no-fold --limit 0`.
+const unadjusted_open_loop = """
+  NOT SETTLED: a thread reached the limit of 0 adjustments, with 2 markers out of tolerance.
+
+  marker  height (m)
+  A          0.00000  fixed
+  B          1.00000
+  C          2.03000
+
+  Measurements that fit worst:
+  line  from  to  measured (m)  misfit (mm)  mm/sqrt(km)
+     3  B     C        1.00000       -30.00        30.00
+     2  A     B        1.00000         0.00         0.00
+     4  C     A       -2.03000         0.00         0.00
+
+  """
+
+// Four junctions, and a line from c to d that folds away.
+fn junctions_and_line() -> Text {
+  samples.survey_of(["a b", "a c", "a d", "b c", "b d", "c line", "line d"])
+}
 
 fn with_tool(scene: fn()) {
   scenarios.run(main, autostart: false, files: [("polder.txt", polder)], scene)
@@ -12,6 +37,12 @@ fn with_tool(scene: fn()) {
 
 fn refusal(message: Str) -> CommandResult {
   CommandResult { exit_code: 2, stderr: "level: {message}\n" }
+}
+
+const limit_advice = "level: these heights aren't final. See --limit in --help\n"
+
+fn at_limit(stdout: Str) -> CommandResult {
+  CommandResult { exit_code: 1, stdout, stderr: limit_advice }
 }
 
 test "a loop's misclosure is shared out by length, however it's run" with scenarios {
@@ -45,10 +76,8 @@ test "a run that reaches its limit says so" with scenarios {
     c          4.00180
 
     """
-  stderr = "level: these heights aren't final. See --limit in --help\n"
   with_tool(() => {
-    expect run_command("--no-fold --limit 1 --worst 0", input: small_loop)
-      == CommandResult { exit_code: 1, stdout, stderr }
+    expect run_command("--no-fold --limit 1 --worst 0", input: small_loop) == at_limit(stdout)
   })
 }
 
@@ -82,10 +111,9 @@ test "a verdict names the limit, and counts a single marker" with scenarios {
     B          1.00000
 
     """
-  stderr = "level: these heights aren't final. See --limit in --help\n"
   with_tool(() => {
     expect run_command("--no-fold --limit 0 --tolerance 999 --worst 0", input: input)
-      == CommandResult { exit_code: 1, stdout, stderr }
+      == at_limit(stdout)
   })
 }
 
@@ -251,15 +279,15 @@ test "a survey is refused by the first marker that isn't tied, folded or not" (
 }
 
 test "--stats reports the threads' work on standard error" with scenarios {
-  expected = """
+  stats = """
     thread  adjustments  corrections sent  letters sent  letters received
          1            3                 0             0                 0
     The token made 1 lap.
-    level: these heights aren't final. See --limit in --help
 
     """
   with_tool(() => {
-    expect run_command("--no-fold --stats --limit 3", input: small_loop).stderr == expected
+    expect run_command("--no-fold --stats --limit 3", input: small_loop).stderr
+      == stats + limit_advice
   })
 }
 
@@ -286,16 +314,12 @@ test "--threads says how many threads work, and --limit how much each may do" wi
 }
 
 test "a run that's folded first exits by its own verdict" with scenarios {
-  pairs = ["a b", "a c", "a d", "b c", "b d", "c line", "line d"]
-  input = "benchmark a 0\n" + pairs.map(pair => "level {pair} 1\n").join("")
   (limit, exit_code, verdict) = each((1, 1, "NOT SETTLED"), (1000, 0, "Settled"))
   with_tool(() => {
-    result = run_command("{each("", "--fold-lines")} --limit {limit}", input: input)
+    result = run_command("{each("", "--fold-lines")} --limit {limit}", input: junctions_and_line())
     expect result.exit_code == exit_code and result.stdout.starts_with(verdict)
   })
 }
-
-const open_loop = "benchmark A 0\nlevel A B 1\nlevel B C 1\nlevel C A -2.030\n"
 
 test "lines are folded unless --no-fold is given" with scenarios {
   folded = """
@@ -313,26 +337,9 @@ test "lines are folded unless --no-fold is given" with scenarios {
        4  C     A       -2.03000       -10.00        10.00
 
     """
-  unfolded = """
-    NOT SETTLED: a thread reached the limit of 0 adjustments, with 2 markers out of tolerance.
-
-    marker  height (m)
-    A          0.00000  fixed
-    B          1.00000
-    C          2.03000
-
-    Measurements that fit worst:
-    line  from  to  measured (m)  misfit (mm)  mm/sqrt(km)
-       3  B     C        1.00000       -30.00        30.00
-       2  A     B        1.00000         0.00         0.00
-       4  C     A       -2.03000         0.00         0.00
-
-    """
-  stderr = "level: these heights aren't final. See --limit in --help\n"
   with_tool(() => {
     expect run_command("--limit 0", input: open_loop) == CommandResult { stdout: folded }
-    expect run_command("--no-fold --limit 0", input: open_loop)
-      == CommandResult { exit_code: 1, stdout: unfolded, stderr }
+    expect run_command("--no-fold --limit 0", input: open_loop) == at_limit(unadjusted_open_loop)
   })
 }
 
@@ -654,25 +661,9 @@ test "a survey in which nothing is checked fails" with scenarios {
 }
 
 test "a run that isn't settled prints no check" with scenarios {
-  stdout = """
-    NOT SETTLED: a thread reached the limit of 0 adjustments, with 2 markers out of tolerance.
-
-    marker  height (m)
-    A          0.00000  fixed
-    B          1.00000
-    C          2.03000
-
-    Measurements that fit worst:
-    line  from  to  measured (m)  misfit (mm)  mm/sqrt(km)
-       3  B     C        1.00000       -30.00        30.00
-       2  A     B        1.00000         0.00         0.00
-       4  C     A       -2.03000         0.00         0.00
-
-    """
-  stderr = "level: these heights aren't final. See --limit in --help\n"
   with_tool(() => {
     expect run_command("--class 3 --no-fold --limit 0", input: open_loop)
-      == CommandResult { exit_code: 1, stdout, stderr }
+      == at_limit(unadjusted_open_loop)
   })
 }
 
@@ -764,8 +755,7 @@ test "--start shows how far each marker has moved, or that it's new" with scenar
   })
 }
 
-test "with nothing adjusted, the new measurements are held against the earlier heights"
-    with scenarios {
+test "with --no-fold --limit 0, the misfits are those of the earlier heights" with scenarios {
   stdout = """
     NOT SETTLED: a thread reached the limit of 0 adjustments, with 4 markers out of tolerance.
 
@@ -784,14 +774,13 @@ test "with nothing adjusted, the new measurements are held against the earlier h
        9  D2    D5      -0.29980        14.30        13.63
 
     """
-  stderr = "level: these heights aren't final. See --limit in --help\n"
   with_tool(() => {
     expect run_from(first_output, "--no-fold --limit 0 --worst 3", polder_next_year)
-      == CommandResult { exit_code: 1, stdout, stderr }
+      == at_limit(stdout)
   })
 }
 
-test "a run that starts from its own output shows no change" with scenarios {
+test "a survey shows no change since its own output" with scenarios {
   stdout = """
     Settled: every imbalance is within 10 pm, and no correction is in transit.
 
@@ -812,7 +801,7 @@ test "a run that starts from its own output shows no change" with scenarios {
   })
 }
 
-test "a run can start from one that didn't settle" with scenarios {
+test "the changes may be since a run that didn't settle" with scenarios {
   stdout = """
     Settled: every imbalance is within 10 pm, and no correction is in transit.
 
@@ -829,12 +818,11 @@ test "a run can start from one that didn't settle" with scenarios {
 
     """
   with_tool(() => {
-    unsettled = run_command("--no-fold --limit 0", input: open_loop).stdout
-    expect run_from(unsettled, "--no-fold", open_loop) == CommandResult { stdout }
+    expect run_from(unadjusted_open_loop, "--no-fold", open_loop) == CommandResult { stdout }
   })
 }
 
-test "heights that were typed by hand can be settled from the start" with scenarios {
+test "heights that were typed by hand are read, if their last row is ended" with scenarios {
   typed = "marker height (m)\r\nC 2.02\r\nB 1.01\r\nb 7"
   stdout = """
     Settled: every imbalance is within 10 pm, and no correction is in transit.
@@ -915,10 +903,9 @@ test "a saved output may have a byte order mark, and names that aren't ASCII" wi
 }
 
 test "with --limit 0, the junctions start from the file, and the lines follow them" with scenarios {
-  pairs = ["a b", "a c", "a d", "b c", "b d", "c line", "line d"]
-  input = "benchmark a 0\n" + pairs.map(pair => "level {pair} 1\n").join("")
+  saved = "marker height (m)\nline 9\nd 6\nc 4\na 3\n"
   with_tool(() => {
-    result = run_from("marker height (m)\nline 9\nd 6\nc 4\na 3\n", "--limit 0 --worst 0", input)
+    result = run_from(saved, "--limit 0 --worst 0", junctions_and_line())
     expect result.stdout.lines()[3..] == [
       "a          0.00000     -3000.00  fixed",
       "b          1.00000          new",
@@ -953,15 +940,12 @@ test "with --limit 0, a line between junctions shares out its misfit by length" 
     M          2.50600         6.00
 
     """
-  stderr = "level: these heights aren't final. See --limit in --help\n"
   with_tool(() => {
-    expect run_from(saved, "--limit 0 --worst 0", input)
-      == CommandResult { exit_code: 1, stdout, stderr }
+    expect run_from(saved, "--limit 0 --worst 0", input) == at_limit(stdout)
   })
 }
 
-test "the check is the same whatever heights a run starts from" (heights: [i16?; 8])
-    with scenarios {
+test "the check is the same whatever the earlier heights are" (heights: [i16?; 8]) with scenarios {
   var saved = "marker height (m)\n"
   for at, name in ["C0", "C1", "C2", "C3", "T0", "T1", "T2", "P"] {
     if heights[at] is some(height) { saved.add("{name} {height}\n") }

@@ -1,4 +1,4 @@
-// Networks for the other modules' tests.
+// Networks and surveys for the other modules' tests.
 import random { Rng }
 import ./network { Marker, Measurement, Network, Reading, weight_of_one_kilometer }
 import ./record { Record, datum }
@@ -110,6 +110,11 @@ pub fn triangle() -> Network {
       Measurement { from: 2, to: 0, rise: -2700, weight: 2 },
     ],
   )
+}
+
+// Returns a survey with the benchmark a, and a rise of 1 m between each pair, such as "a b".
+pub fn survey_of(pairs: [Str]) -> Text {
+  "benchmark a 0\n" + pairs.map(pair => "level {pair} 1\n").join("")
 }
 
 // A recipe for the records of a small survey in which every marker is tied to a benchmark.
