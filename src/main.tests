@@ -35,7 +35,7 @@ pub fn with_tool(scene: fn()) {
   scenarios.run(main, autostart: false, files: [("polder.txt", polder)], scene)
 }
 
-fn refusal(message: Str) -> CommandResult {
+pub fn refusal(message: Str) -> CommandResult {
   CommandResult { exit_code: 2, stderr: "level: {message}\n" }
 }
 
@@ -187,104 +187,7 @@ test "a comment doesn't swallow a file whose lines end in CR alone" with scenari
   })
 }
 
-test "an invisible character doesn't make a second marker" with scenarios {
-  with_tool(() => {
-    expect run_command(
-      "",
-      input: "benchmark A 0\nlevel A B 1\nlevel B\u{a0} C 1\nlevel C A -2.030\n",
-    ) == refusal("line 3: a name can't hold an invisible character")
-    expect run_command(
-      "",
-      input: "benchmark A 0\nlevel A B 1\nlevel B C 1\nbenchmark \u{200b}B 1.02\n",
-    ) == refusal("line 4: a name can't hold an invisible character")
-  })
-}
-
-test "a name may have an accent, and a comment an invisible character" with scenarios {
-  input = """
-    benchmark Café 1.5  # 10\u{a0}km from the sluice
-    level Café B 1.000 500
-    level B Café -1.004 1500
-
-    """
-  stdout = """
-    Settled: every imbalance is within 10 pm, and no correction is in transit.
-
-    marker  height (m)
-    Café       1.50000  fixed
-    B          2.50100
-
-    Measurements that fit worst:
-    line  from  to    measured (m)  misfit (mm)  mm/sqrt(km)
-       3  B     Café      -1.00400        -3.00         2.45
-       2  Café  B          1.00000        -1.00         1.41
-
-    """
-  with_tool(() => {
-    expect run_command("--fold-lines", input: input) == CommandResult { stdout }
-  })
-}
-
-test "bad input is refused" with scenarios {
-  with_tool(() => {
-    expect run_command("x") == refusal("\"x\": no such file or folder")
-    expect run_command("", input: "# nothing\n") == refusal("the survey is empty")
-    expect run_command("-", input: "# nothing was leveled\n\n") == refusal("the survey is empty")
-    expect run_command("", input: "\nlevel a a 1")
-      == refusal("line 2: a measurement needs two different markers")
-    expect run_command("", input: "benchmark a 0\nlevel b c 1")
-      == refusal("no measurements tie b to a benchmark")
-    expect run_command("--no-fold", input: "benchmark a 0\nlevel b c 1")
-      == refusal("no measurements tie b to a benchmark")
-    expect run_command("--fold-lines", input: "benchmark a 0\nlevel a spur 1\nlevel b c 1")
-      == refusal("no measurements tie b to a benchmark")
-    for option in ["--threads 0", "--threads 257", "--tolerance 0", "--limit -1", "--worst -1"] {
-      expect run_command("polder.txt {option}").exit_code == 2
-    }
-  })
-}
-
-test "a loop with no benchmark is refused by its first marker" with scenarios {
-  options = each("", "--fold-lines", "--no-fold")
-  with_tool(() => {
-    expect run_command(options, input: "benchmark a 0\nlevel b c 1\nlevel c d 1\nlevel d b -2\n")
-      == refusal("no measurements tie b to a benchmark")
-  })
-}
-
-type Place = Int where 0 <= it < 12
-
-// Returns the first marker in the legs that no chain of them ties to a benchmark.
-fn first_untied(legs: [(Place, Place)], benchmarks: Set<Place>) -> Place? {
-  var tied = copy benchmarks
-  for _ in legs {
-    for (from, to) in legs {
-      if tied.has(from) or tied.has(to) { tied.extend([from, to]) }
-    }
-  }
-
-  // A leg's ends are both tied, or else neither is.
-  legs.map(((from, _)) => from).first_where(name => not tied.has(name))
-}
-
-test "a survey is refused by the first marker that isn't tied, folded or not" (
-  pairs: List<(Place, Place)>,
-  benchmarks: Set<Place>,
-) with scenarios {
-  legs = pairs.filter(((from, to)) => from != to)
-  input = legs.map(((from, to)) => "level {from} {to} 1\n").join("")
-    + benchmarks.map(name => "benchmark {name} 0\n").join("")
-    + "benchmark apart 0\n"
-  options = each("", "--fold-lines", "--no-fold")
-  with_tool(() => {
-    result = run_command(options, input: input)
-    if first_untied(legs, benchmarks) is some(name) {
-      expect result == refusal("no measurements tie {name} to a benchmark")
-    } else {
-      expect result.exit_code == 0
-    }
-  })
-}
+pub type Place = Int where 0 <= it < 12
 
 test "--stats reports the threads' work on standard error" with scenarios {
   stats = """
@@ -348,14 +251,6 @@ test "lines are folded unless --no-fold is given" with scenarios {
   with_tool(() => {
     expect run_command("--limit 0", input: open_loop) == CommandResult { stdout: folded }
     expect run_command("--no-fold --limit 0", input: open_loop) == at_limit(unadjusted_open_loop)
-  })
-}
-
-test "--fold-lines with --no-fold is refused" with scenarios {
-  with_tool(() => {
-    result = run_command(each("--fold-lines --no-fold", "--no-fold --fold-lines"), input: open_loop)
-    expect result.exit_code == 2 and result.stdout == ""
-    expect result.stderr.contains("--fold-lines and --no-fold can't both be given")
   })
 }
 
@@ -539,30 +434,6 @@ test "heights that were typed by hand are read, if their last row is ended" with
     below = each("\r\n", "\r\n\r\nMeasurements that f")
     expect run_from(typed + below, options, open_loop) == CommandResult { stdout }
     expect run_from(typed, options, open_loop) == cut_short(4)
-  })
-}
-
-test "a bad file of heights is refused by its name and line" with scenarios {
-  with_tool(() => {
-    expect run_from("marker  height (m)\nB  1.01000\nC  2.02000\nB  1.01000\n", "", open_loop)
-      == refusal("\"old.txt\": line 4: that name is listed twice")
-    expect run_from("marker  height (m)\nB  1,01000\n", "", open_loop)
-      == refusal("\"old.txt\": line 2: {Problem.bad_height.message}")
-    expect run_from("last year\nmarker height (m)\nA 0\nGONE", "", "benchmark A 0\nlevel A B 1\n")
-      == refusal("\"old.txt\": line 4: expected a marker's name and its height")
-    expect run_from(open_loop, "", open_loop)
-      == refusal("\"old.txt\": no line begins `marker height (m)`")
-    expect run_command("polder.txt --start x") == refusal("\"x\": no such file or folder")
-  })
-}
-
-test "an earlier height doesn't tie a marker" with scenarios {
-  with_tool(() => {
-    expect run_from(
-      "marker height (m)\nb 1\nc 2\n",
-      each("", "--no-fold"),
-      "benchmark a 0\nlevel b c 1",
-    ) == refusal("no measurements tie b to a benchmark")
   })
 }
 
@@ -857,46 +728,5 @@ test "wherever a survey is cut inside a line, it's refused or gains just the war
 
       expect run_command(options, input: input) == expected
     }
-  })
-}
-
-test "a direction mark doesn't make a second marker, or one that --start can't find"
-    with scenarios {
-  with_tool(() => {
-    expect run_command(
-      "",
-      input: "benchmark A 0\nlevel A B 1\nlevel B\u{61c} C 1\nlevel C A -2.03\n",
-    ) == refusal("line 3: a name can't hold an invisible character")
-    expect run_from(
-      "marker height (m)\nA 0\n\u{2068}B\u{2069} 1.05\n",
-      "",
-      "benchmark A 0\nlevel A B 1\n",
-    ) == refusal("\"old.txt\": line 3: a name can't hold an invisible character")
-  })
-}
-
-test "a name may have a superscript, and a comment a direction mark" with scenarios {
-  input = """
-    benchmark A 0  # \u{2068}pasted\u{2069} \u{61c}\u{fe0f}
-    level A B⁰ 1
-    level B⁰ C 1
-    level C A -2.03
-
-    """
-  stdout = """
-    Settled: every imbalance is within 10 pm, and no correction is in transit.
-
-    marker  height (m)
-    A          0.00000  fixed
-    B⁰         1.01000
-    C          2.02000
-
-    Measurements that fit worst:
-    line  from  to  measured (m)  misfit (mm)  mm/sqrt(km)
-       2  A     B⁰       1.00000       -10.00        10.00
-
-    """
-  with_tool(() => {
-    expect run_command("--worst 1", input: input) == CommandResult { stdout }
   })
 }
