@@ -1,34 +1,38 @@
 #!/usr/bin/env python3
-"""Runs the built program on real threads, on networks of thousands of markers.
-
-Each network's best heights are known. It starts out exact, and then each loop gets an error that's
-shared among its measurements by length, which is just what least squares takes out again.
-"""
+"""Adjusts networks of thousands of markers with the built program, on real threads."""
 import os
 import random
-import subprocess
 import sys
+from collections import namedtuple
 
 sys.dont_write_bytecode = True
 import districts
+import program
+from program import TICK
 
-random.seed(1)
+rng = random.Random(1)
 
 # Folding leaves the threads no lines to work on, so most networks are run both ways.
 both_ways = ["", "--no-fold"]
 
+Polders = namedtuple("Polders", "survey benchmarks best_heights")
+
 
 def polders(side, markers_per_line, benchmark_count, lengths=(100, 200, 300, 400)):
-    """Returns the survey of a grid of dikes, its benchmarks, and its heights in units of 0.01 mm."""
+    """Levels a grid of dikes whose best heights are known.
+
+    It starts out exact, in units of 0.01 mm. Then each loop gets an error that's shared among its
+    measurements by length, which is just what least squares takes out again.
+    """
     heights, lines = {}, []
-    errors = {(x, y): random.randint(-9, 9) for x in range(side) for y in range(side)}
+    errors = {(x, y): rng.randint(-9, 9) for x in range(side) for y in range(side)}
 
     def add_dike(start, end, error):
         names = [start] + [f"{start}-{end}.{n}" for n in range(markers_per_line)] + [end]
         for name in names:
-            heights.setdefault(name, random.randint(-600_000, 900_000))
+            heights.setdefault(name, rng.randint(-600_000, 900_000))
         for a, b in zip(names, names[1:]):
-            meters = random.choice(lengths)
+            meters = rng.choice(lengths)
             rise = heights[b] - heights[a] + error * meters / 100
             lines.append(f"level {a} {b} {rise / 1e5:.7f} {meters}")
 
@@ -37,119 +41,148 @@ def polders(side, markers_per_line, benchmark_count, lengths=(100, 200, 300, 400
             add_dike(f"{i},{j}", f"{i + 1},{j}", errors.get((i, j), 0) - errors.get((i, j - 1), 0))
             add_dike(f"{j},{i}", f"{j},{i + 1}", errors.get((j - 1, i), 0) - errors.get((j, i), 0))
 
-    benchmarks = random.sample(list(heights), benchmark_count)
+    benchmarks = rng.sample(list(heights), benchmark_count)
     lines += [f"benchmark {name} {heights[name] / 1e5:.5f}" for name in benchmarks]
-    random.shuffle(lines)
-    return "\n".join(lines), benchmarks, heights
+    rng.shuffle(lines)
+    return Polders("\n".join(lines), benchmarks, {name: ticks * TICK for name, ticks in heights.items()})
 
 
-def run(survey, options):
-    command = [os.environ["PROGRAM"], "--worst", "0", *options.split()]
-    done = subprocess.run(command, input=survey, capture_output=True, text=True, timeout=240)
-    assert done.stdout, (options, done.stderr)
-    verdict, _, _, *rows = done.stdout.splitlines()
-    heights = {row.split()[0]: round(float(row.split()[1]) * 1e5) for row in rows}
-    return done.returncode, verdict.split(":")[0], heights
+def adjust(survey, options):
+    return program.run(survey, f"--worst 0 {options}", timeout=240)
 
 
 def expect_settled(network, options, ways=both_ways):
-    survey, _, best = network
     for way in ways:
-        code, verdict, heights = run(survey, f"{options} {way}")
-        assert (code, verdict) == (0, "Settled"), (options, way, code, verdict)
-        assert heights == best, f"{options} {way}: wrong heights"
-
-
-dikes = polders(side=15, markers_per_line=10, benchmark_count=60)  # 5,056 markers
-for threads in [1, 2, 4, 16]:
-    expect_settled(dikes, f"--threads {threads}")
-
-expect_settled(polders(side=99, markers_per_line=0, benchmark_count=100), "")  # 10,000 markers
-expect_settled(polders(side=5, markers_per_line=300, benchmark_count=1), "--threads 4", ways=[""])
-
-# Unfolded, these spurs reach the limit.
-spurs = "".join(f"level H S{n} 0.5 30\n" for n in range(4000))
-hub = {"BM": 0, "H": 100_100} | {f"S{n}": 150_100 for n in range(4000)}
-assert run("benchmark BM 0\nlevel BM H 1.000\nlevel H BM -1.002\n" + spurs, "") == (0, "Settled", hub)
-
-# Short runs spend most of their time ending, which is where threads are likeliest to race.
-for threads in [2, 3, 4, 8] * 25 + [256]:
-    expect_settled(polders(side=4, markers_per_line=8, benchmark_count=40), f"--threads {threads}")
-
-survey, benchmarks, best = dikes
-for options in ["--limit 50", "--limit 5000 --no-fold"]:
-    code, verdict, heights = run(survey, f"--threads 4 {options}")
-    assert (code, verdict) == (1, "NOT SETTLED"), (options, code, verdict)
-    assert all(heights[name] == best[name] for name in benchmarks)
-
-# The largest rises, with the largest and smallest weights, don't overflow.
-climb = "".join(f"level {n} {n + 1} 1000000 1\nlevel 0 {n + 1} -1000000 1000000\n" for n in range(30))
-steep = "benchmark 0 1000000\n" + climb
-assert run(steep, "--threads 3 --no-fold") == run(steep, "")
-
-# Enough of them would, though each line is in range, so that survey is refused.
-cliffs = "".join(f"level u{n} u{n + 1} 1000000\nlevel d{n} d{n + 1} -1000000\n" for n in range(30_000))
-chasm = "benchmark u0 0\nbenchmark d0 0\n" + cliffs + "level u30000 d30000 0 1\n" * 30_000
-refused = subprocess.run(os.environ["PROGRAM"], input=chasm, capture_output=True, text=True, timeout=240)
-assert (refused.returncode, refused.stdout) == (2, ""), refused.stderr
-assert refused.stderr == "level: the survey's rises and weights add up to too much for exact sums\n"
+        result = adjust(network.survey, f"{options} {way}")
+        assert result.ending() == (0, "Settled"), (options, way, result.ending())
+        assert result.heights() == network.best_heights, f"{options} {way}: wrong heights"
 
 
 def expect_agreement(survey, first_options, *other_options):
-    """The best heights aren't known here, and one that's near a half may print either way."""
-    code, _, heights = run(survey, first_options)
+    """This is for a survey whose best heights aren't known."""
+    first = adjust(survey, first_options)
     for options in other_options:
-        other_code, _, others = run(survey, options)
-        assert (code, other_code) == (0, 0), (first_options, options, code, other_code)
-        assert all(abs(height - others[name]) <= 1 for name, height in heights.items()), options
+        other = adjust(survey, options)
+        assert (first.code, other.code) == (0, 0), (first_options, options, first.code, other.code)
+        others = other.heights()
+        assert all(abs(height - others[name]) <= TICK for name, height in first.heights().items()), options
 
 
-# One thread always takes the same steps. With a fixed overshoot, each of these needs 200 million.
-for make in [districts.ring, districts.sections, districts.grid]:
-    expect_agreement(make(random.Random(1)), "--no-fold --threads 1 --limit 80000000", *both_ways)
-
-# Combs with uneven legs are where waves are likeliest to build up between threads.
-for threads in [2, 3, 4]:
-    legs = [(f"0-{y}", f"0-{y + 1}", 300) for y in range(19)]
-    legs += [(f"{x}-{y}", f"{x + 1}-{y}", random.randint(20, 900)) for x in range(30) for y in range(20)]
-    comb = districts.survey(random, ["3-3", "20-15", "30-9"], legs)
-    expect_agreement(comb, f"--no-fold --threads {threads}", "")
-
-# A short leg between long ones magnifies both the tolerance and the work, by the ratio of lengths.
-lengths = [10**n for n in range(7)]
-uneven = polders(side=5, markers_per_line=3, benchmark_count=40, lengths=lengths)
-expect_settled(uneven, "--tolerance 1", ways=["", "--no-fold --threads 1"])
-
-# Between threads that work is mail, so they get a limit, or else lengths of up to 10 km.
-assert run(uneven[0], "--no-fold --tolerance 1 --threads 3 --limit 50000")[:2] == (1, "NOT SETTLED")
-less_uneven = polders(side=5, markers_per_line=3, benchmark_count=40, lengths=lengths[:5])
-expect_settled(less_uneven, "--tolerance 1 --threads 3")
+def any_number_of_threads_finds_the_best_heights(dikes):
+    for threads in [1, 2, 4, 16]:
+        expect_settled(dikes, f"--threads {threads}")
 
 
-def tallies(survey, options):
-    """Returns each thread's row of --stats, as on a machine with four cores."""
-    command = [os.environ["PROGRAM"], "--stats", *options.split()]
-    env = {**os.environ, "STET_CORES": "4"}
-    done = subprocess.run(command, input=survey, capture_output=True, text=True, timeout=240, env=env)
-    rows = [row for row in done.stderr.replace(",", "").splitlines() if row.startswith(" ")]
-    return [[int(count) for count in row.split()] for row in rows]
+def a_mesh_settles():
+    expect_settled(polders(side=99, markers_per_line=0, benchmark_count=100), "")  # 10,000 markers
 
 
-# By default there's a thread for each 250 markers, up to one for each core.
-for markers, threads in [(499, 1), (500, 2), (999, 3), (5000, 4)]:
-    assert len(tallies(districts.ring(random, markers), "--no-fold --limit 0")) == threads, markers
+def long_lines_and_many_spurs_settle_when_folded():
+    expect_settled(polders(side=5, markers_per_line=300, benchmark_count=1), "--threads 4", ways=[""])
 
-# That goes by each run's own markers, and this ring folds down to its 20 benchmarks.
-assert len(tallies(districts.ring(random, 5000), "--limit 0")) == 1 + 4
+    # Unfolded, these spurs reach the limit.
+    spurs = "".join(f"level H S{n} 0.5 30\n" for n in range(4000))
+    result = adjust("benchmark BM 0\nlevel BM H 1.000\nlevel H BM -1.002\n" + spurs, "")
+    assert result.ending() == (0, "Settled")
+    assert result.heights() == {"BM": 0, "H": 100_100 * TICK} | {f"S{n}": 150_100 * TICK for n in range(4000)}
 
-# Merging keeps traffic small. These threads are never idle, so the bound holds for any schedule.
-busy = tallies(districts.grid(random), "--no-fold --limit 100000")
-assert [adjustments for _, adjustments, *_ in busy] == [100_000] * 4, busy
-assert all(0 < letters_sent <= 400 for *_, letters_sent, _ in busy), busy
 
-# A run whose heights were lost doesn't exit as a settled one does.
-if os.path.exists("/dev/full"):
-    with open("/dev/full", "w") as full:
-        lost = subprocess.run(os.environ["PROGRAM"], input=b"benchmark a 0", stdout=full, stderr=subprocess.PIPE)
-    assert lost.returncode == 3, lost
-    assert lost.stderr.startswith(b"level: line 1 has no line ending, so the survey may be cut short\n"), lost
+def short_runs_end_without_a_race():
+    """They spend most of their time ending, which is where threads are likeliest to race."""
+    for threads in [2, 3, 4, 8] * 25 + [256]:
+        expect_settled(polders(side=4, markers_per_line=8, benchmark_count=40), f"--threads {threads}")
+
+
+def a_run_at_its_limit_keeps_its_benchmarks(dikes):
+    for options in ["--limit 50", "--limit 5000 --no-fold"]:
+        result = adjust(dikes.survey, f"--threads 4 {options}")
+        assert result.ending() == (1, "NOT SETTLED"), (options, result.ending())
+        heights = result.heights()
+        assert all(heights[name] == dikes.best_heights[name] for name in dikes.benchmarks)
+
+
+def the_largest_rises_and_most_extreme_weights_do_not_overflow():
+    climb = "".join(f"level {n} {n + 1} 1000000 1\nlevel 0 {n + 1} -1000000 1000000\n" for n in range(30))
+    steep = "benchmark 0 1000000\n" + climb
+    unfolded, folded = adjust(steep, "--threads 3 --no-fold"), adjust(steep, "")
+    assert (unfolded.ending(), unfolded.heights()) == (folded.ending(), folded.heights())
+
+
+def a_survey_that_could_overflow_is_refused():
+    """Each of its lines is in range."""
+    cliffs = "".join(f"level u{n} u{n + 1} 1000000\nlevel d{n} d{n + 1} -1000000\n" for n in range(30_000))
+    chasm = "benchmark u0 0\nbenchmark d0 0\n" + cliffs + "level u30000 d30000 0 1\n" * 30_000
+    refused = program.run(chasm)
+    assert (refused.code, refused.stdout) == (2, ""), refused.stderr
+    assert refused.stderr == "level: the survey's rises and weights add up to too much for exact sums\n"
+
+
+def the_districts_settle_in_few_adjustments():
+    """One thread always takes the same steps. With a fixed overshoot, each of these needs 200 million."""
+    for make in [districts.ring, districts.sections, districts.grid]:
+        expect_agreement(make(random.Random(1)), "--no-fold --threads 1 --limit 80000000", *both_ways)
+
+
+def waves_do_not_build_up_between_threads():
+    """That's likeliest in a comb with uneven legs."""
+    for threads in [2, 3, 4]:
+        legs = [(f"0-{y}", f"0-{y + 1}", 300) for y in range(19)]
+        legs += [(f"{x}-{y}", f"{x + 1}-{y}", rng.randint(20, 900)) for x in range(30) for y in range(20)]
+        comb = districts.survey(rng, ["3-3", "20-15", "30-9"], legs)
+        expect_agreement(comb, f"--no-fold --threads {threads}", "")
+
+
+def lengths_that_differ_widely_settle():
+    """A short leg between long ones magnifies both the tolerance and the work, by the ratio of lengths."""
+    lengths = [10**n for n in range(7)]
+    uneven = polders(side=5, markers_per_line=3, benchmark_count=40, lengths=lengths)
+    expect_settled(uneven, "--tolerance 1", ways=["", "--no-fold --threads 1"])
+
+    # Between threads that work is mail, so they get a limit, or else lengths of up to 10 km.
+    assert adjust(uneven.survey, "--no-fold --tolerance 1 --threads 3 --limit 50000").ending() == (1, "NOT SETTLED")
+    less_uneven = polders(side=5, markers_per_line=3, benchmark_count=40, lengths=lengths[:5])
+    expect_settled(less_uneven, "--tolerance 1 --threads 3")
+
+
+def there_is_a_thread_for_each_250_markers_up_to_one_for_each_core():
+    for markers, threads in [(499, 1), (500, 2), (999, 3), (5000, 4)]:
+        result = program.run(districts.ring(rng, markers), "--stats --no-fold --limit 0", cores=4)
+        assert result.thread_counts() == [threads], markers
+
+    # That goes by each run's own markers, and this ring folds down to its 20 benchmarks.
+    assert program.run(districts.ring(rng, 5000), "--stats --limit 0", cores=4).thread_counts() == [1, 4]
+
+
+def merging_keeps_traffic_small():
+    """These threads are never idle, so the bound holds for any schedule."""
+    [busy] = program.run(districts.grid(rng), "--stats --no-fold --limit 100000", cores=4).tallies()
+    assert [tally.adjustments for tally in busy] == [100_000] * 4, busy
+    assert all(0 < tally.letters_sent <= 400 for tally in busy), busy
+
+
+def lost_output_does_not_exit_as_settled():
+    if os.path.exists("/dev/full"):
+        with open("/dev/full", "w") as full:
+            lost = program.run("benchmark a 0", stdout=full)
+        assert lost.code == 3, lost
+        assert lost.stderr.startswith("level: line 1 has no line ending, so the survey may be cut short\n"), lost
+
+
+def main():
+    dikes = polders(side=15, markers_per_line=10, benchmark_count=60)  # 5,056 markers
+    any_number_of_threads_finds_the_best_heights(dikes)
+    a_mesh_settles()
+    long_lines_and_many_spurs_settle_when_folded()
+    short_runs_end_without_a_race()
+    a_run_at_its_limit_keeps_its_benchmarks(dikes)
+    the_largest_rises_and_most_extreme_weights_do_not_overflow()
+    a_survey_that_could_overflow_is_refused()
+    the_districts_settle_in_few_adjustments()
+    waves_do_not_build_up_between_threads()
+    lengths_that_differ_widely_settle()
+    there_is_a_thread_for_each_250_markers_up_to_one_for_each_core()
+    merging_keeps_traffic_small()
+    lost_output_does_not_exit_as_settled()
+
+
+main()
