@@ -47,7 +47,11 @@ def grid(rng, side=200, benchmark_count=40):
 
 
 def floor(rise, leg, tie, noise):
-    """Levels 50 by 50 markers, `leg` meters apart, with errors of `noise` mm, as in REVIEWS.md."""
+    """Levels 50 by 50 markers, `leg` meters apart, with errors of `noise` mm.
+
+    They hang on one leg of `tie` meters, which puts their corner `rise` meters above the only benchmark.
+    If that leg is long, it pulls too weakly to move the floor as a whole.
+    """
     rng = random.Random(rise)
     lines = [f"benchmark BM 0\nlevel BM P0 {rise} {tie}\n"]
     for at in range(2500):
@@ -57,7 +61,10 @@ def floor(rise, leg, tie, noise):
 
 
 def nodes(rng, side, benchmark_count):
-    """Levels a square of nodes that are far apart, each with four close markers, as in REVIEWS.md."""
+    """Levels a square of nodes that are 0.8 to 5 km apart, each with four markers that are 3 to 40 m apart.
+
+    A node's markers only move together, which is slow where a border between threads is near.
+    """
     lines = [f"benchmark N{at}a 0\n" for at in rng.sample(range(side * side), benchmark_count)]
 
     def level(start, end, least, most):

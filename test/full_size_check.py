@@ -2,24 +2,20 @@
 """Checks surveys of a whole district against a class, with the built program."""
 import os
 import random
-import subprocess
 import sys
+from decimal import Decimal
 
 sys.dont_write_bytecode = True
 import districts
+import program
 
 rng = random.Random(1)
 
 
-def run(lines, options):
-    command = [os.environ["PROGRAM"], *options.split()]
-    return subprocess.run(command, input="\n".join(lines), capture_output=True, text=True, timeout=120)
-
-
 def check(lines, options):
     """Returns the exit code, and the lines of the check."""
-    done = run(lines, options)
-    return done.returncode, done.stdout.split("\n\n")[-1].splitlines()
+    result = program.run("\n".join(lines), options)
+    return result.code, result.findings()
 
 
 def suspects(report):
@@ -43,16 +39,15 @@ def misread(line, meters):
 def gap_by_threads(lines, line, left_out):
     """Adjusts the survey without the record, with no check, and returns its gap in mm."""
     rest = [text for at, text in enumerate(lines, 1) if at != line and at not in left_out]
-    rows = [row.split() for row in run(rest, "--worst 0").stdout.splitlines()[3:]]
-    heights = {row[0]: float(row[1]) for row in rows}
+    heights = program.run("\n".join(rest), "--worst 0").heights()
     kind, *words = lines[line - 1].split()
     if kind == "benchmark":
-        return 1000 * (float(words[1]) - heights[words[0]])
-    return 1000 * (float(words[2]) - heights[words[1]] + heights[words[0]])
+        return 1000 * float(Decimal(words[1]) - heights[words[0]])
+    return 1000 * float(Decimal(words[2]) - heights[words[1]] + heights[words[0]])
 
 
-# Each district passes as it's leveled. Then one benchmark sinks, and nine legs are misread.
-for make in [districts.ring, districts.sections, districts.grid]:
+def ten_blunders_are_found(make):
+    """The district passes as it's leveled. Then one benchmark sinks, and nine legs are misread."""
     lines = make(rng).splitlines()
     passed = f"Class 6.00 mm/sqrt(km): passed. Records checked: {len(lines)} of {len(lines)}."
     assert check(lines, "--class 6") == (0, [passed]), make.__name__
@@ -72,25 +67,40 @@ for make in [districts.ring, districts.sections, districts.grid]:
         by_threads = gap_by_threads(lines, line, {earlier for earlier, *_ in found[:place]})
         assert abs(gap - by_threads) < 0.016, (make.__name__, line, gap, by_threads)
 
-# This is at README.md's limit: 1 m legs on a loop of a million kilometers, that misses by 1,000 km.
-lengths = [1] * 500 + [999_999] * 500 + [1_000_000] * 500
-rng.shuffle(lengths)
-first = lengths.index(1, 750)
-legs = [f"level {at} {(at + 1) % 1500} {1_000_000 * (at == 7)} {meters}" for at, meters in enumerate(lengths)]
-code, report = check([*legs[first:], *legs[:first], "benchmark 0 -1000000"], "--class 1000 --tolerance 1000")
-assert (code, suspects(report)) == (4, [(1, 1e9, 1e6, 1e6, "1-1500")]), report
-assert report[-1] == "Unchecked lines: 1501", report
 
-# A line of 100,000 markers leads to one small loop, and none of its legs is checked.
-spur = [f"level {at} {at + 1} 1 {10 ** (at % 7)}" for at in range(100_000)]
-assert check(["benchmark 0 0", *spur, "level 100000 99999 -1"], "--class 1") == (
-    0,
-    ["Class 1.00 mm/sqrt(km): passed. Records checked: 2 of 100002.", "Unchecked lines: 1-100000"],
-)
+def scores_are_exact_at_the_limit_in_the_readme():
+    """That's 1 m legs on a loop of a million kilometers, which misses by 1,000 km."""
+    lengths = [1] * 500 + [999_999] * 500 + [1_000_000] * 500
+    rng.shuffle(lengths)
+    first = lengths.index(1, 750)
+    legs = [f"level {at} {(at + 1) % 1500} {1_000_000 * (at == 7)} {meters}" for at, meters in enumerate(lengths)]
+    code, report = check([*legs[first:], *legs[:first], "benchmark 0 -1000000"], "--class 1000 --tolerance 1000")
+    assert (code, suspects(report)) == (4, [(1, 1e9, 1e6, 1e6, "1-1500")]), report
+    assert report[-1] == "Unchecked lines: 1501", report
 
-# Lost output outranks a failed check.
-if os.path.exists("/dev/full"):
-    with open("/dev/full", "w") as full:
-        command = [os.environ["PROGRAM"], "--class", "3"]
-        lost = subprocess.run(command, input=b"benchmark a 0", stdout=full, stderr=subprocess.PIPE)
-    assert lost.returncode == 3, lost
+
+def no_leg_of_a_long_spur_is_checked():
+    """A line of 100,000 markers leads to one small loop."""
+    spur = [f"level {at} {at + 1} 1 {10 ** (at % 7)}" for at in range(100_000)]
+    assert check(["benchmark 0 0", *spur, "level 100000 99999 -1"], "--class 1") == (
+        0,
+        ["Class 1.00 mm/sqrt(km): passed. Records checked: 2 of 100002.", "Unchecked lines: 1-100000"],
+    )
+
+
+def lost_output_outranks_a_failed_check():
+    if os.path.exists("/dev/full"):
+        with open("/dev/full", "w") as full:
+            lost = program.run("benchmark a 0", "--class 3", stdout=full)
+        assert lost.code == 3, lost
+
+
+def main():
+    for make in [districts.ring, districts.sections, districts.grid]:
+        ten_blunders_are_found(make)
+    scores_are_exact_at_the_limit_in_the_readme()
+    no_leg_of_a_long_spur_is_checked()
+    lost_output_outranks_a_failed_check()
+
+
+main()
