@@ -1,6 +1,5 @@
 import ./plain_check
-import ./record { datum, point_of }
-import ./samples { District, Fieldbook, lay_out }
+import ./samples { District, Fieldbook, lay_out, records_of }
 import ./survey
 
 fn last_comparison(file: Str) -> Text {
@@ -58,19 +57,7 @@ test "a score of 13 digits that's just under a half rounds down" {
 
 test "what remains compares as it would afresh, until nothing is checked" (district: District) {
   network = lay_out(district)
-  var records = network.measurements.map(leg => Record {
-    line: 0,
-    from: point_of(leg.from),
-    to: point_of(leg.to),
-    rise: Int(leg.rise),
-    length: 10.pow(11) / leg.weight * 10.pow(12),
-  })
-
-  for at, marker in network.markers {
-    rise = marker.fixed_height else continue
-    records.push(Record { line: 0, from: datum, to: point_of(u32(at)), rise, length: 0 })
-  }
-
+  var records = records_of(network, weight => 10.pow(11) / weight * 10.pow(12))
   count = network.markers.size + 1
   var comparisons = Comparisons(count, records)
   while records.size > network.markers.size {

@@ -1,28 +1,10 @@
 import ./least_squares
-import ./network { Network }
-import ./record { datum, point_of }
-import ./samples { Sketch, draw }
-
-fn records_of(network: Network) -> List<Record> {
-  var records = network.measurements.map(leg => Record {
-    line: 0,
-    from: point_of(leg.from),
-    to: point_of(leg.to),
-    rise: Int(leg.rise),
-    length: 2520 / leg.weight,
-  })
-
-  for at, marker in network.markers {
-    rise = marker.fixed_height else continue
-    records.push(Record { line: 0, from: datum, to: point_of(u32(at)), rise, length: 0 })
-  }
-
-  records
-}
+import ./samples { Sketch, draw, records_of }
 
 test "pulls are those of least squares, and balance at every point" (sketch: Sketch) {
   network = draw(sketch)
-  (records, best) = (records_of(network), least_squares.best_heights(network))
+  records = records_of(network, weight => 2520 / weight)  // Each weight of a sketch divides this.
+  best = least_squares.best_heights(network)
   pulls = Equations(best.size + 1, records).pulls(records.map(record => Wide(record.rise)))
   for at, leg in network.measurements {
     misfit = F64(leg.rise) - (best[leg.to] - best[leg.from])

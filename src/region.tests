@@ -1,18 +1,10 @@
+import ./fixtures { expect_exact_imbalances, regions_of }
 import ./ledger { Member }
 import ./network { Measurement, Network }
-import ./partition { Partition }
 import ./samples { District, Sketch, Threads, draw, lay_out, steepened, triangle }
 import ./survey
 
 type Action = adjust(u8) | send(u8) | deliver(u8)
-
-fn regions_of(network: Network, count: Size) -> List<Region> {
-  (partition, start) = (Partition.new(network, count), network.carried_heights())
-  List.filled_by(
-    partition.members.size,
-    at => Region.new(Ledger.new(network, partition, at, start), 1),
-  )
-}
 
 // Closes a copy, so that looking doesn't book the region's own steps.
 fn Region.members(self) -> List<Member> { (copy self).close().into_members() }
@@ -33,11 +25,7 @@ fn expect_exact_books(network: Network, threads: Size, actions: [Action], turn_l
   for edit region in regions { mail.append(region.take_letters()) }
   for letter in mail { regions[letter.to].receive(letter.corrections) }
 
-  members = regions.flat_map(region => region.members())
-  var heights = network.carried_heights()
-  for member in members { heights[member.marker] = member.height }
-  imbalances = network.imbalances(heights)
-  expect members.all(member => member.imbalance == imbalances[member.marker])
+  expect_exact_imbalances(network, regions.flat_map(region => region.members()))
 }
 
 test "once mail is drained, each imbalance is what the measurements give" (
@@ -147,8 +135,8 @@ test "an imbalance that passes the tolerance by less than a float can tell is ad
     Measurement { from: 0, to: 1, rise: 1 + excess, weight: 1 },
   ])
 
-  region = Region.new(Ledger.new(network, Partition.new(network, 1), 0, [1000, 1000]), 1)
-  expect region.is_within_tolerance() == (excess == 0)
+  regions = regions_of(network, 1, start: [1000, 1000])
+  expect regions[0].is_within_tolerance() == (excess == 0)
 }
 
 test "corrections that dwarf an imbalance and then cancel don't hide it" {

@@ -1,7 +1,7 @@
 // Networks and surveys for the other modules' tests.
 import random { Rng }
-import ./network { Marker, Measurement, Network, Reading, weight_of_one_kilometer }
-import ./record { Record, datum }
+import ./network { Marker, Measurement, Network, Reading, Weight, weight_of_one_kilometer }
+import ./record { Record, datum, point_of }
 
 pub type Threads = Int where 1 <= it <= 5
 type Place = Int where 0 <= it < 12
@@ -115,6 +115,24 @@ pub fn triangle() -> Network {
 // Returns a survey with the benchmark a, and a rise of 1 m between each pair, such as "a b".
 pub fn survey_of(pairs: [Str]) -> Text {
   "benchmark a 0\n" + pairs.map(pair => "level {pair} 1\n").join("")
+}
+
+// Returns a record for each measurement, and then one for each benchmark.
+pub fn records_of(network: Network, length_of: fn(Weight) -> Int) -> List<Record> {
+  var records = network.measurements.map(leg => Record {
+    line: 0,
+    from: point_of(leg.from),
+    to: point_of(leg.to),
+    rise: Int(leg.rise),
+    length: length_of(leg.weight),
+  })
+
+  for at, marker in network.markers {
+    rise = marker.fixed_height else continue
+    records.push(Record { line: 0, from: datum, to: point_of(u32(at)), rise, length: 0 })
+  }
+
+  records
 }
 
 // A recipe for the records of a small survey in which every marker is tied to a benchmark.

@@ -1,6 +1,6 @@
+import ./fixtures { ledgers_of }
 import ./ledger { Member }
 import ./network { Network }
-import ./partition { Partition }
 import ./samples { District, Sketch, Threads, draw, lay_out, steepened, triangle }
 import ./survey
 
@@ -8,7 +8,7 @@ import ./survey
 data Halves { ledger: Ledger, steering: Steering }
 
 fn Halves.new(network: Network, threads: Size) -> Halves {
-  var ledger = Ledger.new(network, Partition.new(network, threads), 0, network.carried_heights())
+  var ledger = ledgers_of(network, threads)[0]
   steering = Steering.new(edit ledger, 1)
   Halves { ledger, steering }
 }

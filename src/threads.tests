@@ -1,6 +1,4 @@
-import ./ledger { Ledger }
-import ./partition { Partition }
-import ./region { Region }
+import ./fixtures { workers_of }
 import ./survey
 
 const loops = """
@@ -13,12 +11,8 @@ const loops = """
   """
 
 test "threads that run at once settle and leave no mail, however they're scheduled" {
-  network = survey.parse(loops).network
-  (partition, start) = (Partition.new(network, 3), network.carried_heights())
-  workers = simulate(only: [], () => run(3, thread => {
-    Worker.new(Region.new(Ledger.new(network, partition, thread, start), 1), thread, 3, 1000)
-  }))
-
+  hired = workers_of(survey.parse(loops).network, 3, 1000)
+  workers = simulate(only: [], () => run(3, thread => hired[thread]))
   members = workers.flat_map(one => one.members)
   expect members.all(member => member.imbalance.abs() <= member.weight)
   expect workers.all(one => one.tally.letters_received > 0)

@@ -1,7 +1,6 @@
 import random
-import ./ledger { Ledger }
+import ./fixtures { expect_exact_imbalances, workers_of }
 import ./network { Network }
-import ./partition { Partition }
 import ./samples { District, Leg, Sketch, Stop, Threads, draw, lay_out }
 
 // A thread empties its mailbox before each turn. Here one letter may be delivered at a time and be
@@ -34,21 +33,12 @@ fn run_in_any_order(edit workers: [Worker], seed: u64, longest_turn: Size = 4) {
   }
 }
 
-fn workers_for(network: Network, threads: Size, limit: Size) -> List<Worker> {
-  partition = Partition.new(network, threads)
-  count = partition.members.size
-  List.filled_by(count, at => {
-    ledger = Ledger.new(network, partition, at, network.carried_heights())
-    Worker.new(Region.new(ledger, 1), at, count, limit)
-  })
-}
-
 test "in any order, workers stop when all is quiet and not before" (
   sketch: Sketch,
   threads: Threads,
   seed: u64,
 ) {
-  var workers = workers_for(draw(sketch), threads, 1_000_000)
+  var workers = workers_of(draw(sketch), threads, 1_000_000)
   run_in_any_order(edit workers, seed)
   expect workers.all(one => one.region.is_within_tolerance())
 }
@@ -59,13 +49,13 @@ test "workers settle when they write faster than their mail is delivered" {
   })
 
   network = draw(Sketch { stops, crossings: [(2, Leg { to: 1, rise: 218378070, weight: 1 })] })
-  var workers = workers_for(network, 3, 1_000_000)
+  var workers = workers_of(network, 3, 1_000_000)
   run_in_any_order(edit workers, 224)
   expect workers.all(one => one.region.is_within_tolerance())
 }
 
 fn settles_in_lockstep(network: Network, threads: Size) -> Bool {
-  var workers = workers_for(network, threads, 1_000_000)
+  var workers = workers_of(network, threads, 1_000_000)
   while not workers[0].has_stopped {
     var mail = List<Envelope>()
     for edit one in workers { mail.append(one.take_turn(2)) }
@@ -96,7 +86,7 @@ test "two workers don't keep each other swinging forever" {
 }
 
 fn expect_drained(network: Network, threads: Size, seed: u64, limit: Size, longest_turn: Size) {
-  var workers = workers_for(network, threads, limit)
+  var workers = workers_of(network, threads, limit)
   run_in_any_order(edit workers, seed, longest_turn)
   expect workers.all(one => one.tally.adjustments <= limit)
   for one in workers {
@@ -104,11 +94,7 @@ fn expect_drained(network: Network, threads: Size, seed: u64, limit: Size, longe
     expect one.finish().members.all(member => member.imbalance.abs() <= member.weight)
   }
 
-  members = workers.flat_map(one => one.finish().members)
-  var heights = network.carried_heights()
-  for member in members { heights[member.marker] = member.height }
-  imbalances = network.imbalances(heights)
-  expect members.all(member => member.imbalance == imbalances[member.marker])
+  expect_exact_imbalances(network, workers.flat_map(one => one.finish().members))
 }
 
 test "workers that reach their limit still drain their mail" (
