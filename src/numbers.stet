@@ -7,7 +7,8 @@ type Meters = Decimal(12)  // Its units are picometers.
 pub const picometers_per_meter = 1_000_000_000_000
 const picometers_per_digit: List<Int> = List.filled_by(13, places => 10.pow(12 - places))
 
-// Reads the usual spelling of a number, such as -1.25, and returns none for any other.
+// Reads the usual spelling of a number, such as -1.25, and returns none for any other. This is only
+// for speed. `Meters.read` gives the same answers, but takes over twice the work for each number.
 inline fn usual_picometers(word: [u8]) -> Int? {
   is_negative = word.starts_with("-")
   unsigned = word[Int(is_negative)..]

@@ -16,7 +16,8 @@ const picometers_per_tick = 10_000_000
 // Leveling errors grow with that root, so this compares long and short measurements fairly.
 type Fit { index: Size, misfit: Picometers, scaled: F64 }
 
-// Returns the size of a length in ticks, with a half rounded up.
+// Returns the size of a length in ticks, with a half rounded up. Both ways give the same answer. An
+// Int is a little quicker to divide, and the i128 is for lengths of over 9,000 km.
 inline fn ticks_in(length: Picometers) -> Int {
   rounded = length.abs() + picometers_per_tick / 2
   Int.of(rounded).map(small => small / picometers_per_tick) else Int(rounded / picometers_per_tick)
@@ -60,11 +61,9 @@ fn change_since(earlier: Reading, height: Picometers) -> Picometers {
   height.sign() * i128(ticks_in(height)) * picometers_per_tick - earlier
 }
 
-fn plain_heights_table(
-  survey: Survey,
-  heights: [Picometers],
-  earlier: EarlierHeights? = none,
-) -> Text {
+// Lays out any names, and the changes for --start. The tests also use it as the model of
+// `quick_heights_table`, so neither may come to call the other.
+fn general_heights_table(survey: Survey, heights: [Picometers], earlier: EarlierHeights?) -> Text {
   var rows: List<List<Text>> = [["marker", "height (m)"]]
   if earlier is not none { rows[0].push("change (mm)") }
   for at, marker in survey.network.markers {
@@ -81,9 +80,9 @@ fn plain_heights_table(
   unicode.format_table(rows, [:left, :right, :right])
 }
 
-fn heights_table(survey: Survey, heights: [Picometers]) -> Text {
-  if not survey.names.are_printable_ascii() { return plain_heights_table(survey, heights) }
-
+// Gives the same text as `general_heights_table` with no changes, if each byte of each name takes
+// one column. It keeps no Text for each cell, which saves a large survey much time and memory.
+fn quick_heights_table(survey: Survey, heights: [Picometers]) -> Text {
   var name_width = "marker".size
   for at in 0..heights.size { name_width = max(name_width, survey.names.get(at).size) }
   var height_width = "height (m)".size
@@ -104,6 +103,14 @@ fn heights_table(survey: Survey, heights: [Picometers]) -> Text {
   }
 
   text
+}
+
+fn heights_table(survey: Survey, heights: [Picometers], earlier: EarlierHeights?) -> Text {
+  if earlier is none and survey.names.are_printable_ascii() {
+    quick_heights_table(survey, heights)
+  } else {
+    general_heights_table(survey, heights, earlier)
+  }
 }
 
 fn fit_of(network: Network, heights: [Picometers], index: Size) -> Fit {
@@ -166,12 +173,7 @@ pub fn results(
   worst_count: Size,
   earlier: EarlierHeights?,
 ) -> Text {
-  heights = if earlier is none {
-    heights_table(survey, outcome.heights)
-  } else {
-    plain_heights_table(survey, outcome.heights, earlier)
-  }
-
+  heights = heights_table(survey, outcome.heights, earlier)
   var text = "{verdict_text(outcome)}\n{heights}"
   fits = worst_fits(survey.network, outcome.heights, worst_count)
   if not fits.is_empty() {

@@ -44,7 +44,7 @@ test "heights are laid out as any other table is" (markers: List<(u32, Int, Bool
 
   surveyed = parse("benchmark a 0\n" + lines.join(""))
   heights = [i128(0)] + markers.map(marker => i128(marker.1) * 1000)
-  expect heights_table(surveyed, heights) == plain_heights_table(surveyed, heights)
+  expect heights_table(surveyed, heights, none) == general_heights_table(surveyed, heights, none)
 }
 
 fn change_text(earlier: Reading, height: Picometers) -> Text {
@@ -79,7 +79,7 @@ test "every accepted name prints as itself, and --start finds it in that output"
 
   surveyed = parse(names.map(name => "benchmark {name} 0\n").join(""))
   heights = List.filled_by(names.size, at => at * picometers_per_tick)
-  printed = heights_table(surveyed, heights.map(height => i128(height)))
+  printed = heights_table(surveyed, heights.map(height => i128(height)), none)
   for at, row in printed.lines()[1..] { expect row.cut(' ').0 == names[at] }
 
   io.save("old.txt", printed)
