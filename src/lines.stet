@@ -32,9 +32,9 @@ pub fn InvalidLine.message(self) -> Text {
 // An editor may show a new line after one of these, which a comment would otherwise swallow.
 fn is_line_break(char: Char) -> Bool { char is '\n'..='\r' | '\u{85}' | '\u{2028}' | '\u{2029}' }
 
-pub inline fn has_stray_line_break(line: Str) -> Bool { line.trim().chars.any(is_line_break) }
+pub fn has_stray_line_break(line: Str) -> Bool { line.trim().chars.any(is_line_break) }
 
-inline fn pass_on(line: Line, handle: fn(Line) fails Problem) {
+fn pass_on(line: Line, handle: fn(Line) fails Problem) {
   handle(line) catch problem { fail InvalidLine { line: line.number, problem } }
 }
 
