@@ -44,6 +44,7 @@
 - Folding makes two runs, however little there is to fold.
 - The refusal of `--fold-lines` with `--no-fold` names both.
 - There are never more threads than free markers, and always at least one.
+- A survey is uneven if over a twentieth of its legs have under a twentieth of the weight at one of their free markers.
 - With the default options, a survey of nodes of close markers takes at most about twice as long as on one thread.
 
 ### Printing
